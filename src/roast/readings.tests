@@ -1,0 +1,24 @@
+fn window_after(count: Size, span: Duration, seconds: [Int]) -> Window {
+  var window = Window.new(count, span)
+  for second in seconds { window.push(Reading { time: second * 1s, temperature: 100 }) }
+  window
+}
+
+fn Window.seconds(self) -> List<Int> { @readings.map(reading => reading.time.seconds()) }
+
+test "a window keeps just enough readings to last its span" {
+  expect window_after(2, 3s, [0, 1, 2, 3, 4, 5]).seconds() == [2, 3, 4, 5]
+  expect window_after(2, 3s, [0, 2, 4, 6]).seconds() == [2, 4, 6]
+  expect window_after(2, 3s, [0, 1, 2, 9]).seconds() == [2, 9]
+}
+
+test "a window keeps its count of readings, however far apart they are" {
+  expect window_after(4, 3s, [0, 10, 20, 30, 40]).seconds() == [10, 20, 30, 40]
+}
+
+test "a window is full once it has both its count and its span" {
+  expect not window_after(2, 3s, []).is_full()
+  expect not window_after(2, 3s, [0, 1, 2]).is_full()
+  expect not window_after(3, 3s, [0, 10]).is_full()
+  expect window_after(2, 3s, [0, 3]).is_full()
+}

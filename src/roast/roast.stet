@@ -1,0 +1,62 @@
+// Splits a coffee roast into phases from live readings of the bean temperature. This module is all
+// that a caller needs to import.
+import ./phases { Tracker }
+import ./readings { Window }
+import ./settings
+import ./stretches { Stretch }
+
+pub type Degrees = readings.Degrees
+pub type Reading = readings.Reading
+pub type Settings = settings.Settings
+pub type Phase = phases.Phase
+pub type EventKind = phases.EventKind
+pub type Event = phases.Event
+
+// A reading wasn't later than the one before it. Even an equal time is refused, since a noisy
+// reading that was sent twice would otherwise confirm itself.
+pub data OutOfOrder { time: Duration, latest: Duration }
+
+OutOfOrder is Shown {
+  fn text(self) -> LogLine { "the time {@time} isn't after the last one, {@latest}" }
+}
+
+// Follows one roast.
+pub type Detector {
+  pub readonly settings: Settings,
+  pub readonly events: List<Event> = [],  // All that have been announced, oldest first.
+  pub readonly latest: Duration? = none,  // The time of the newest reading.
+  evidence: Window,
+  tracker: Tracker,
+}
+
+pub fn Detector.new(settings: Settings) -> Detector {
+  Detector { settings, evidence: Window.new(2, settings.hold), tracker: Tracker.new(settings) }
+}
+
+// Takes the next reading, and returns the event that it confirms, if any.
+pub fn Detector.add(edit self, reading: Reading) -> ignorable Event? fails OutOfOrder {
+  if @latest is some(latest) and reading.time <= latest {
+    fail OutOfOrder { time: reading.time, latest }
+  }
+
+  // A loose probe tends to misread just as it drops out and just as it comes back. Those readings
+  // mustn't count as having agreed for the whole of the gap.
+  if @gap_before(reading.time) is not none { @evidence.clear() }
+  @latest = reading.time
+  @evidence.push(reading)
+  if not @evidence.is_full() { return none }
+
+  stretch = Stretch.of(@evidence.readings) else panic("a full window has two readings")
+  event = try @tracker.observe(@settings, stretch)
+  @events.push(event)
+  event
+}
+
+// The length of the gap that a reading at this time would end, or none if there isn't one.
+pub fn Detector.gap_before(self, time: Duration) -> Duration? {
+  wait = time - try @latest
+  if wait > @settings.max_gap { wait } else { none }
+}
+
+// The phase as far as it has been confirmed, which is a little behind the roast itself.
+pub fn Detector.phase(self) -> Phase { @tracker.phase }

@@ -4,9 +4,15 @@ import ./settings { Settings }
 import ./stretches { Stretch }
 
 // `charging` is the fall from when the beans go in to the turning point.
-pub type Phase = preheating | charging | drying
+pub type Phase = preheating | charging | drying | browning | developing | cooling
 
-pub type EventKind = turning_point
+// These are in the order in which they come.
+pub table EventKind | begins: Phase {
+  turning_point     | :drying
+  dry_end           | :browning
+  browning_end      | :developing
+  dump              | :cooling
+}
 
 // An event happens at `time`, but it takes until the reading at `announced` to be sure of it.
 pub data Event { kind: EventKind, time: Duration, temperature: Degrees, announced: Duration }
@@ -22,48 +28,56 @@ internal fn Tracker.new(settings: Settings) -> Tracker {
 // Takes the stretch that ends with the newest reading, and returns the event that it confirms.
 internal fn Tracker.observe(edit self, settings: Settings, now: Stretch) -> Event? {
   mark = @mark else now
-  if next_step(settings, @phase, mark, now) is some(step) {
-    @phase = step.phase
-    @mark = now
-    return step.event
-  }
-
-  is_better = if @phase is :charging {
-    now.high < mark.high
+  event = next_event(settings, @phase, mark, now)
+  if event is some(found) {
+    @begin(found.kind.begins, now)
+  } else if @phase is :charging {
+    @mark = if now.high < mark.high { now } else { mark }
+  } else if @phase is :preheating
+      and now.has_plunged_from(mark, settings.charge_fall, settings.drift) {
+    @begin(:charging, now)
   } else {
-    now.is_higher_edge_than(mark, settings.drift)
+    @mark = if now.is_higher_edge_than(mark, settings.drift) { now } else { mark }
   }
 
-  @mark = if is_better { now } else { mark }
-  none
+  event
 }
 
-// A move to another phase. The beans going in is the only one that has no event.
-data Step { phase: Phase, event: Event? }
+// Each phase starts with a fresh mark, so that no event is dated before the one that it follows.
+fn Tracker.begin(edit self, phase: Phase, now: Stretch) {
+  @phase = phase
+  @mark = now
+}
 
-fn next_step(settings: Settings, phase: Phase, mark: Stretch, now: Stretch) -> Step? {
+// Returns the event that `now` confirms in this phase, if any.
+fn next_event(settings: Settings, phase: Phase, mark: Stretch, now: Stretch) -> Event? {
   match phase {
-    :preheating => charge(settings, mark, now)
+    :preheating | :cooling => none
     :charging => turning_point(settings, mark, now)
-    :drying => none
+    :drying => dump(settings, mark, now) else threshold(:dry_end, settings.dry_end, now)
+    :browning => dump(settings, mark, now) else threshold(:browning_end, settings.browning_end, now)
+    :developing => dump(settings, mark, now)
   }
 }
 
-fn charge(settings: Settings, edge: Stretch, now: Stretch) -> Step? {
-  if not now.has_plunged_from(edge, settings.charge_fall, settings.drift) { return none }
-  Step { phase: :charging, event: none }
-}
-
-fn turning_point(settings: Settings, bottom: Stretch, now: Stretch) -> Step? {
+fn turning_point(settings: Settings, bottom: Stretch, now: Stretch) -> Event? {
   if not now.has_risen_from(bottom, settings.turn_rise) { return none }
 
   // The lowest reading might be noise, so report the level that the whole stretch got down to.
-  event = Event {
+  Event {
     kind: :turning_point,
     time: bottom.middle(),
     temperature: bottom.high,
     announced: now.last.time,
   }
+}
 
-  Step { phase: :drying, event }
+fn threshold(kind: EventKind, level: Degrees, now: Stretch) -> Event? {
+  if now.low < level { return none }
+  Event { kind, time: now.first.time, temperature: now.low, announced: now.last.time }
+}
+
+fn dump(settings: Settings, edge: Stretch, now: Stretch) -> Event? {
+  if not now.has_plunged_from(edge, settings.dump_fall, settings.drift) { return none }
+  Event { kind: :dump, time: edge.last.time, temperature: edge.low, announced: now.last.time }
 }

@@ -1,6 +1,6 @@
 import ./curves { curve, ordinary_roast, with_gap, with_noise_at }
 
-const usual = Settings {}
+const usual = Settings { dry_end: 150, browning_end: 196 }
 
 fn detector_after(readings: [Reading], settings: Settings = usual) -> Detector {
   var detector = Detector(settings)
@@ -12,12 +12,29 @@ fn events_in(readings: [Reading], settings: Settings = usual) -> List<Event> {
   detector_after(readings, settings).events
 }
 
-// ## The turning point
+fn kinds_in(readings: [Reading]) -> List<EventKind> { events_in(readings).map(event => event.kind) }
 
-test "the turning point is dated at the bottom, and announced once the rise has held" {
-  expect events_in(ordinary_roast())[0]
-    == Event { kind: :turning_point, time: 79.5s, temperature: 90.4, announced: 91s }
+test "an ordinary roast has all four events" {
+  expect events_in(ordinary_roast()) == [
+    Event { kind: :turning_point, time: 79.5s, temperature: 90.4, announced: 91s },
+    Event { kind: :dry_end, time: 260s, temperature: 150, announced: 263s },
+    Event { kind: :browning_end, time: 536s, temperature: 196, announced: 539s },
+    Event { kind: :dump, time: 644s, temperature: 213.5, announced: 656s },
+  ]
 }
+
+test "the phases follow one another" {
+  var detector = Detector(usual), seen = List<Phase>()
+  for reading in ordinary_roast() {
+    detector.add(reading)
+    seen.push(detector.phase())
+  }
+
+  seen.dedup()
+  expect seen == Phase.all
+}
+
+// ## The turning point
 
 test "a flat bottom is dated where the fall stopped" {
   events = events_in(curve([(0, 200), (60, 90), (90, 90), (120, 100)]))
@@ -49,7 +66,54 @@ test "a burst of noise that's shorter than the hold isn't a turning point" {
   expect events_in(readings) == []
 }
 
+// ## The thresholds
+
+test "one noisy reading doesn't reach a threshold" {
+  readings = curve([(0, 200), (60, 90), (100, 149), (120, 149)], 5s)
+  expect kinds_in(with_noise_at(readings, each(20..readings.size), each(150, 9999)))
+    == [:turning_point]
+}
+
+test "a threshold that's crossed twice is announced once" {
+  readings = curve([(0, 200), (60, 90), (240, 155), (340, 145), (400, 160)])
+  expect kinds_in(readings) == [:turning_point, :dry_end]
+}
+
+test "thresholds that are below the turning point come straight after it" {
+  events = events_in(curve([(0, 300), (60, 200), (120, 230)]))
+  expect events.map(event => (event.kind, event.announced))
+    == [(:turning_point, 70s), (:dry_end, 71s), (:browning_end, 72s)]
+}
+
+// ## The dump
+
+test "one noisy reading isn't a dump" {
+  readings = curve([(0, 200), (60, 90), (90, 100), (150, 88)], each(1s, 15s))
+  noisy = with_noise_at(readings, each(0..readings.size), each(-200, 0, 140, 9999))
+  expect not kinds_in(noisy).has(:dump)
+}
+
+test "a roast that stalls and cools slowly hasn't been dumped" {
+  readings = curve([(0, 200), (60, 90), (400, 180), (700, 110)])
+  expect kinds_in(readings) == [:turning_point, :dry_end]
+}
+
+test "an early dump skips the thresholds for good, and a second batch is ignored" {
+  readings = curve([(0, 200), (60, 90), (200, 140), (230, 90), (600, 220), (660, 90), (900, 200)])
+  expect kinds_in(readings) == [:turning_point, :dump]
+}
+
 // ## Gaps and refused readings
+
+test "a threshold that's passed in a gap is dated just after it, and a dump just before" {
+  events = events_in(with_gap(with_gap(ordinary_roast(), 240s, 280s), 630s, 690s))
+  expect events.map(event => event.time) == [79.5s, 280s, 536s, 630s]
+}
+
+test "slow cooling in a long gap isn't a dump" {
+  readings = with_gap(curve([(0, 200), (60, 90), (400, 180), (700, 130)]), 400s, 690s)
+  expect kinds_in(readings) == [:turning_point, :dry_end]
+}
 
 test "noise on both sides of a gap doesn't confirm itself" {
   var readings = with_gap(curve([(0, 200), (20, 130), (80, 100)]), 30s, 46s)

@@ -1,0 +1,199 @@
+// Tries the rules in NOTES.md on generated roasts, using only what a caller can.
+import math { pi }
+import random
+import ./curves { with_noise_at }
+import ./roast { Degrees, Detector, Event, EventKind, Reading, Settings }
+
+fn events_in(readings: [Reading], settings: Settings) -> List<Event> {
+  var detector = Detector(settings), announced = List<Event>()
+  for reading in readings {
+    if detector.add(reading) is some(event) { announced.push(event) }
+  }
+
+  expect detector.events == announced
+  announced
+}
+
+// ## Wild curves
+
+// With small whole numbers, a short walk has many events and many ties.
+fn wild_roast(seed: u64) -> (Settings, List<Reading>) {
+  var rng = random.new(seed)
+  settings = Settings {
+    dry_end: Degrees(rng.between(-5, 5)),
+    browning_end: Degrees(rng.between(6, 12)),
+    is_charged: rng.chance(0.5),
+    hold: rng.between(1, 3) * 1s,
+    max_gap: 4s,
+    drift: 30,
+    charge_fall: 2,
+    turn_rise: 1,
+    dump_fall: 3,
+  }
+
+  var readings = List<Reading>(), time = -20s, level = 0, slope = -2
+  for _ in 0..60 {
+    time += if rng.chance(0.1) { rng.between(2, 6) * 1s } else { 1s }
+    if rng.chance(0.2) { slope = rng.between(-3, 3) }
+    level += slope
+    noise = if rng.chance(0.1) { rng.between(-20, 20) } else { 0 }
+    readings.push(Reading { time, temperature: Degrees(level + noise) })
+  }
+
+  (settings, readings)
+}
+
+test "replaying the start of a roast gives the events that had been announced by then" (seed: u64) {
+  (settings, readings) = wild_roast(seed)
+  whole = events_in(readings, settings)
+  for i, reading in readings {
+    expect events_in(readings[..i + 1], settings)
+      == whole.filter(event => event.announced <= reading.time)
+  }
+}
+
+test "events come once each and in order, and none is dated after its announcement" (seed: u64) {
+  (settings, readings) = wild_roast(seed)
+  events = events_in(readings, settings)
+  expect events.all(event => event.time < event.announced)
+  expect events.is_empty() or events[0].kind == :turning_point
+  for i in 1..events.size {
+    expect Int(events[i - 1].kind) < Int(events[i].kind) and events[i - 1].time <= events[i].time
+  }
+}
+
+test "no reading is too extreme" (readings: List<Reading>, settings: Settings) {
+  var in_order = readings.sorted_by(reading => reading.time)
+  in_order.dedup_by(reading => reading.time)
+  expect events_in(in_order, settings).size <= 4
+}
+
+// ## A plain model
+// It keeps every stretch whole, and searches all the earlier ones afresh at each reading.
+
+data Run { readings: List<Reading> }
+
+fn Run.start(self) -> Duration { @readings[0].time }
+fn Run.end(self) -> Duration { @readings[@readings.size - 1].time }
+fn Run.levels(self) -> List<Degrees> { @readings.map(reading => reading.temperature).sorted() }
+fn Run.low(self) -> Degrees { @levels()[0] }
+fn Run.high(self) -> Degrees { @levels()[@readings.size - 1] }
+
+// For each reading that has one, the shortest run up to it that lasts the hold and has no gap.
+fn runs_in(readings: [Reading], settings: Settings) -> List<Run> {
+  var runs = List<Run>()
+  for end in 0..readings.size {
+    for start in reverse 0..end {
+      if readings[start + 1].time - readings[start].time > settings.max_gap { break }
+      if readings[end].time - readings[start].time >= settings.hold {
+        runs.push(Run { readings: copy readings[start..end + 1] })
+        break
+      }
+    }
+  }
+
+  runs
+}
+
+// How many more degrees were lost between two runs than the drift explains.
+fn excess_fall(from: Run, to: Run, settings: Settings) -> F64 {
+  F64(from.low() - to.high())
+    - F64(settings.drift) * (to.end() - from.start()).float_seconds() / 60.0
+}
+
+fn model_events(readings: [Reading], settings: Settings) -> List<Event> {
+  runs = runs_in(readings, settings)
+  var events = List<Event>(), is_charged = settings.is_charged, phase_start = 0
+  for i, now in runs {
+    earlier = runs[phase_start..i]
+    edge = earlier.reversed().max_by(run => excess_fall(run, now, settings)) else now
+    bottom = earlier.min_by(run => run.high()) else now
+    fall = excess_fall(edge, now, settings)
+    last = events.last()?.kind
+    var found: (EventKind, Duration, Degrees)? = none
+    if not is_charged {
+      if fall >= F64(settings.charge_fall) { (is_charged, phase_start) = (true, i) }
+    } else if last is none {
+      if now.low() >= bottom.high() + settings.turn_rise {
+        found = (:turning_point, (bottom.start() + bottom.end()) / 2, bottom.high())
+      }
+    } else if last == :dump {
+      break
+    } else if fall >= F64(settings.dump_fall) {
+      found = (:dump, edge.end(), edge.low())
+    } else if last == :turning_point and now.low() >= settings.dry_end {
+      found = (:dry_end, now.start(), now.low())
+    } else if last == :dry_end and now.low() >= settings.browning_end {
+      found = (:browning_end, now.start(), now.low())
+    }
+
+    if found is some((kind, time, temperature)) {
+      events.push(Event { kind, time, temperature, announced: now.end() })
+      phase_start = i
+    }
+  }
+
+  events
+}
+
+test "the detector agrees with the plain model" (seed: u64) {
+  (settings, readings) = wild_roast(seed)
+  expect events_in(readings, settings) == model_events(readings, settings)
+}
+
+// ## Lifelike curves
+
+// The true temperature in Celsius. The probe cools toward the beans while they warm, which makes it
+// turn at 80 s. It passes 150 at 287 s and 196 at 541 s, and the beans are dumped at 660 s.
+fn true_celsius(seconds: F64) -> F64 {
+  if seconds <= 0.0 { return 200.0 + 3.0 * (seconds * pi / 30.0).sin() }
+  if seconds > 660.0 {
+    return 90.0 + (true_celsius(660.0) - 90.0) * ((660.0 - seconds) / 70.0).exp()
+  }
+
+  250.0 - 200.0 * (-seconds / 413.0).exp() + 150.0 * (-seconds / 33.0).exp()
+}
+
+table Scale  | factor: F64 | offset: F64 | dry_end: Degrees | browning_end: Degrees {
+  celsius    | 1.0         | 0.0         | 150              | 196
+  fahrenheit | 1.8         | 32.0        | 302              | 384.8
+}
+
+fn Scale.settings(self) -> Settings { Settings { dry_end: @dry_end, browning_end: @browning_end } }
+
+// Each reading is off by up to half a degree Celsius.
+fn lifelike_roast(seed: u64, step: Duration, scale: Scale) -> List<Reading> {
+  var rng = random.new(seed)
+  List.filled_by(780s / step, i => {
+    time = i * step - 60s
+    celsius = true_celsius(time.float_seconds()) + rng.float() - 0.5
+    temperature = Degrees.from_float(celsius * scale.factor + scale.offset, :half_even)
+      else panic("it's finite")
+    Reading { time, temperature }
+  })
+}
+
+fn expect_true_events(events: [Event]) {
+  expect events.map(event => event.kind) == EventKind.all
+  for i, time in [80s, 287s, 541s, 660s] {
+    expect (events[i].time - time).abs() <= 15s and events[i].announced <= time + 45s
+  }
+}
+
+table Pace | step: Duration {
+  fast     | 200ms
+  usual    | 1s
+  slow     | 3s
+}
+
+test "a noisy roast's events are close to the truth" (seed: u64, pace: Pace, scale: Scale) {
+  expect_true_events(events_in(lifelike_roast(seed, pace.step, scale), scale.settings()))
+}
+
+test "they're still close with one wild reading, wherever it is" {
+  readings = lifelike_roast(1, 2s, :celsius)
+  wild: Degrees = each(-9999, 80, 170, 9999)
+  for index in 0..readings.size {
+    expect_true_events(events_in(with_noise_at(readings, index, wild), Scale.celsius.settings()))
+  }
+}

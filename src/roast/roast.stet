@@ -1,6 +1,7 @@
 // Splits a coffee roast into phases from live readings of the bean temperature. This module is all
 // that a caller needs to import.
 import ./phases { Tracker }
+import ./rate
 import ./readings { Window }
 import ./settings
 import ./stretches { Stretch }
@@ -25,12 +26,18 @@ pub type Detector {
   pub readonly settings: Settings,
   pub readonly events: List<Event> = [],  // All that have been announced, oldest first.
   pub readonly latest: Duration? = none,  // The time of the newest reading.
-  evidence: Window,
+  evidence: Window,                       // The readings that make up the newest stretch.
+  trend: Window,                          // The readings that the rate of rise is taken from.
   tracker: Tracker,
 }
 
 pub fn Detector.new(settings: Settings) -> Detector {
-  Detector { settings, evidence: Window.new(2, settings.hold), tracker: Tracker.new(settings) }
+  Detector {
+    settings,
+    evidence: Window.new(2, settings.hold),
+    trend: Window.new(rate.fewest_readings, settings.smoothing),
+    tracker: Tracker.new(settings),
+  }
 }
 
 // Takes the next reading, and returns the event that it confirms, if any.
@@ -41,8 +48,13 @@ pub fn Detector.add(edit self, reading: Reading) -> ignorable Event? fails OutOf
 
   // A loose probe tends to misread just as it drops out and just as it comes back. Those readings
   // mustn't count as having agreed for the whole of the gap.
-  if @gap_before(reading.time) is not none { @evidence.clear() }
+  if @gap_before(reading.time) is not none {
+    @evidence.clear()
+    @trend.clear()
+  }
+
   @latest = reading.time
+  @trend.push(reading)
   @evidence.push(reading)
   if not @evidence.is_full() { return none }
 
@@ -56,6 +68,12 @@ pub fn Detector.add(edit self, reading: Reading) -> ignorable Event? fails OutOf
 pub fn Detector.gap_before(self, time: Duration) -> Duration? {
   wait = time - try @latest
   if wait > @settings.max_gap { wait } else { none }
+}
+
+// The smoothed rate of rise, in degrees a minute. It's none at first and after a gap, until the
+// readings cover the smoothing time.
+pub fn Detector.rate_of_rise(self) -> F64? {
+  if @trend.is_full() { rate.degrees_per_minute(@trend.readings) } else { none }
 }
 
 // The phase as far as it has been confirmed, which is a little behind the roast itself.

@@ -103,6 +103,54 @@ test "an early dump skips the thresholds for good, and a second batch is ignored
   expect kinds_in(readings) == [:turning_point, :dump]
 }
 
+// ## The rate of rise
+
+fn has_rate(readings: [Reading], expected: F64, tolerance: F64 = 1e-9) -> Bool {
+  detector_after(readings).rate_of_rise() is some(found) and (found - expected).abs() <= tolerance
+}
+
+test "a steady change has its own rate, whatever the pace and the clock" {
+  start = each(0, -500, 1_800_000_000)
+  gain = each(24, 0, -120)
+  readings = curve([(start, 150), (start + 120, 150 + gain)], each(100ms, 1s, 15s))
+  expect has_rate(readings, F64(gain) / 2.0)
+}
+
+test "uneven times don't bend the rate" {
+  readings = with_gap(with_gap(curve([(0, 100), (60, 112)]), 35s, 42s), 50s, 53s)
+  expect has_rate(readings, 12.0)
+}
+
+test "the rate forgets what's older than the smoothing time" {
+  expect has_rate(curve([(0, 100), (60, 130), (90, 133)]), 6.0)
+  expect has_rate(curve([(0, 100), (60, 130), (75, 131)]), 17.0, tolerance: 0.01)
+}
+
+test "a probe that reads whole degrees still gives a smooth rate" {
+  readings = curve([(0, 100), (120, 120)])
+    .map(reading => Reading { ..reading, temperature: Degrees(reading.temperature.to_int(:down)) })
+  expect has_rate(readings[..each(31..readings.size)], 10.0, tolerance: 1.0)
+}
+
+test "one wild reading barely moves the rate" {
+  readings = curve([(0, 100), (30, 106)])
+  expect has_rate(
+    with_noise_at(readings, each(0..readings.size), each(-9999, 9999)),
+    12.0,
+    tolerance: 0.2,
+  )
+}
+
+test "there's no rate until the readings cover the smoothing time, at first or after a gap" {
+  readings = with_gap(curve([(0, 100), (120, 124)]), 40s, 60s)
+  var detector = Detector(usual)
+  for reading in readings {
+    detector.add(reading)
+    expect (detector.rate_of_rise() is not none)
+      == (30s <= reading.time <= 40s or reading.time >= 90s)
+  }
+}
+
 // ## Gaps and refused readings
 
 test "a threshold that's passed in a gap is dated just after it, and a dump just before" {

@@ -65,7 +65,11 @@ test "events come once each and in order, and none is dated after its announceme
 test "no reading is too extreme" (readings: List<Reading>, settings: Settings) {
   var in_order = readings.sorted_by(reading => reading.time)
   in_order.dedup_by(reading => reading.time)
-  expect events_in(in_order, settings).size <= 4
+  var detector = Detector(settings)
+  for reading in in_order {
+    detector.add(reading)
+    expect (detector.rate_of_rise() else 0.0).is_finite()
+  }
 }
 
 // ## A plain model

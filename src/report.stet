@@ -1,0 +1,31 @@
+// Words what the command prints.
+import ./roast/roast { Degrees, Event, EventKind }
+
+pub fn event_line(event: Event) -> Text {
+  time = clock(event.time).pad_start(6)
+  temperature = tenths(event.temperature).pad_start(6)
+  "{time}  {title(event.kind).pad_end(15)} {temperature}°  announced at {clock(event.announced)}"
+}
+
+table title(kind: EventKind) -> Str {
+  :turning_point => "turning point"
+  :dry_end       => "end of drying"
+  :browning_end  => "end of browning"
+  :dump          => "dump"
+}
+
+// Shows minutes and whole seconds, as a roaster's timer does.
+fn clock(time: Duration) -> Text {
+  seconds = time.abs().seconds()
+  sign = if time <= -1s { "-" } else { "" }
+  "{sign}{seconds / 60}:{(seconds % 60).zero_pad(2)}"
+}
+
+fn tenths(temperature: Degrees) -> Text { F64(temperature).to_fixed(1) }
+
+test clock {
+  79.5s => "1:19"
+  1h    => "60:00"
+  -0.5s => "0:00"
+  -61s  => "-1:01"
+}

@@ -9,17 +9,25 @@ import ./roast/roast { Detector, Reading }
 // Prints the events of a coffee roast, from CSV with the columns time (in seconds) and temperature.
 data Options {
   file: cli.FileOrDash?,  // the recording, or else standard input
+  curve: Bool,            // print every reading as CSV instead, with its rate of rise and phase
   settings: roast.Settings,
 }
 
 Options is cli.Cli { file as "FILE" }
 
-fn feed(edit detector: Detector, reading: Reading) {
+fn feed(edit detector: Detector, reading: Reading, shows_curve: Bool) {
   if detector.gap_before(reading.time) is some(gap) {
     Log.line("roast: no readings for {gap} before {reading.time} (see --max-gap)")
   }
 
-  if detector.add(reading) is some(event) { Console.print(report.event_line(event)) }
+  is_first = detector.latest is none
+  announced = detector.add(reading)
+  if shows_curve {
+    if is_first { Console.print(report.curve_header) }
+    Console.print(report.curve_row(reading, detector.rate_of_rise(), detector.phase()))
+  } else if announced is some(event) {
+    Console.print(report.event_line(event))
+  }
 }
 
 fn main() -> u8 {
@@ -28,7 +36,7 @@ fn main() -> u8 {
   {
     io.reader_or_stdin(options.file?.path()).each_line(line => {
       line_number += 1
-      if parser.add_line(line) is some(reading) { feed(edit detector, reading) }
+      if parser.add_line(line) is some(reading) { feed(edit detector, reading, options.curve) }
     })
 
     parser.end()

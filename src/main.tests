@@ -29,6 +29,23 @@ test "a roast is replayed from a file or from standard input" with scenarios {
   })
 }
 
+test "--curve prints each reading with its rate of rise and phase" with scenarios {
+  with_tool(() => {
+    output = run_command("roast.csv --curve {thresholds}").stdout
+    lines = output.lines()
+    expect lines.size == 1 + ordinary_roast().size
+    expect lines[0] == "time,temperature,rate_of_rise,phase"
+    expect lines[1] == "-30,200,,preheating"
+    expect lines[31] == "0,200,0.0,preheating"
+    expect lines[231] == "200,130,20.0,drying"
+    expect lines[444] == "413,175.5,10.0,browning"
+    expect lines[735] == "704,130,-84.0,cooling"
+
+    // The curve is a recording too.
+    expect run_command(thresholds, input: output).stdout == ordinary_events.join("")
+  })
+}
+
 test "an event is printed as soon as its reading arrives" with scenarios {
   with_tool(() => {
     process = start_command(thresholds)

@@ -1,10 +1,18 @@
 // Words what the command prints.
-import ./roast/roast { Degrees, Event, EventKind }
+import ./roast/roast { Degrees, Event, EventKind, Phase, Reading }
 
 pub fn event_line(event: Event) -> Text {
   time = clock(event.time).pad_start(6)
   temperature = tenths(event.temperature).pad_start(6)
   "{time}  {title(event.kind).pad_end(15)} {temperature}°  announced at {clock(event.announced)}"
+}
+
+pub const curve_header = "time,temperature,rate_of_rise,phase"
+
+pub fn curve_row(reading: Reading, rate_of_rise: F64?, phase: Phase) -> Text {
+  temperature = reading.temperature.text().without_trailing_zeros()
+  rate = if rate_of_rise is some(known) { known.to_fixed(1) } else { "" }
+  "{reading.time.float_seconds()},{temperature},{rate},{phase.name}"
 }
 
 table title(kind: EventKind) -> Str {

@@ -7,22 +7,26 @@ pub type Degrees = Decimal(3)
 pub data Reading { time: Duration, temperature: Degrees }
 
 // The fewest of the latest readings that number at least `count` and last at least `span`.
-internal type Window { count: Size, span: Duration, pub readonly readings: List<Reading> = [] }
+// They're the ones in `kept` from `start` on.
+internal type Window { count: Size, span: Duration, kept: List<Reading> = [], start: Size = 0 }
+  where start <= kept.size
 
 internal fn Window.new(count: Size, span: Duration) -> Window { Window { count, span } }
 
+internal fn Window.readings(self) -> [Reading] { @kept[@start..] }
+
 // Adds a reading, which has to be later than the others, and forgets those no longer needed.
 internal fn Window.push(edit self, reading: Reading) {
-  @readings.push(reading)
+  @kept.push(reading)
+  while @start < @kept.size and @is_enough(@kept[@start + 1..]) { @start += 1 }
 
-  var stale = 0
-  while stale < @readings.size and @is_enough(@readings[stale + 1..]) { stale += 1 }
-  @readings.remove_range(0, stale)
+  // Removing from the front moves all the rest, so it's only done once half of them are stale.
+  if @start > @kept.size / 2 { @kept.remove_range(0, replace(edit @start, 0)) }
 }
 
-internal fn Window.clear(edit self) { @readings.clear() }
+internal fn Window.clear(edit self) { self = Window.new(@count, @span) }
 
-internal fn Window.is_full(self) -> Bool { @is_enough(@readings) }
+internal fn Window.is_full(self) -> Bool { @is_enough(@readings()) }
 
 fn Window.is_enough(self, readings: [Reading]) -> Bool {
   [first, .., last] = readings else return false

@@ -4,7 +4,7 @@ fn window_after(count: Size, span: Duration, seconds: [Int]) -> Window {
   window
 }
 
-fn Window.seconds(self) -> List<Int> { @readings.map(reading => reading.time.seconds()) }
+fn Window.seconds(self) -> List<Int> { @readings().map(reading => reading.time.seconds()) }
 
 test "a window keeps just enough readings to last its span" {
   expect window_after(2, 3s, [0, 1, 2, 3, 4, 5]).seconds() == [2, 3, 4, 5]
@@ -21,4 +21,8 @@ test "a window is full once it has both its count and its span" {
   expect not window_after(2, 3s, [0, 1, 2]).is_full()
   expect not window_after(3, 3s, [0, 10]).is_full()
   expect window_after(2, 3s, [0, 3]).is_full()
+}
+
+test "a window's memory doesn't grow with the roast" {
+  expect window_after(2, 3s, List.filled_by(1000, i => i)).kept.size <= 8
 }

@@ -58,7 +58,7 @@ pub fn Detector.add(edit self, reading: Reading) -> ignorable Event? fails OutOf
   @evidence.push(reading)
   if not @evidence.is_full() { return none }
 
-  stretch = Stretch.of(@evidence.readings) else panic("a full window has two readings")
+  stretch = Stretch.of(@evidence.readings()) else panic("a full window has two readings")
   event = try @tracker.observe(@settings, stretch)
   @events.push(event)
   event
@@ -73,7 +73,7 @@ pub fn Detector.gap_before(self, time: Duration) -> Duration? {
 // The smoothed rate of rise, in degrees a minute. It's none at first and after a gap, until the
 // readings cover the smoothing time.
 pub fn Detector.rate_of_rise(self) -> F64? {
-  if @trend.is_full() { rate.degrees_per_minute(@trend.readings) } else { none }
+  if @trend.is_full() { rate.degrees_per_minute(@trend.readings()) } else { none }
 }
 
 // The phase as far as it has been confirmed, which is a little behind the roast itself.

@@ -30,8 +30,25 @@ pub type Detector {
   trend: Window,                          // The readings that the rate of rise is taken from.
   tracker: Tracker,
 }
+  // Each event comes at most once, and in order.
+  claim every i, earlier in @events {
+    every j, later in @events {
+      if i < j { Int(earlier.kind) < Int(later.kind) }
+    }
+  }
+
+  // The phase is the one that the last event began, and the first event is the turning point.
+  claim if @events.last() is some(last) {
+    @tracker.phase == last.kind.begins and @events[0].kind is :turning_point
+  } else {
+    @tracker.phase is :preheating | :charging
+  }
+
+  claim every event in @events { @latest is some(latest) and event.announced <= latest }
 
 pub fn Detector.new(settings: Settings) -> Detector {
+  claim result.events.is_empty() and result.latest is none and result.settings == settings
+
   Detector {
     settings,
     evidence: Window.new(2, settings.hold),
@@ -42,6 +59,19 @@ pub fn Detector.new(settings: Settings) -> Detector {
 
 // Takes the next reading, and returns the event that it confirms, if any.
 pub fn Detector.add(edit self, reading: Reading) -> ignorable Event? fails OutOfOrder {
+  claim fails == (old @latest is some(latest) and reading.time <= latest)
+  claim if fails { identical(self, old self) }
+  claim if succeeds { @latest == reading.time and @settings == old @settings }
+
+  // What has been announced is final, and an event is announced by the reading that it names.
+  claim if succeeds {
+    if result is some(event) {
+      @events == old @events + [event] and event.announced == reading.time
+    } else {
+      @events == old @events
+    }
+  }
+
   if @latest is some(latest) and reading.time <= latest {
     fail OutOfOrder { time: reading.time, latest }
   }

@@ -1,5 +1,5 @@
 // Decides when one phase of a roast gives way to the next.
-import ./readings { Degrees }
+import ./readings { Degrees, Reading }
 import ./settings { Settings }
 import ./stretches { Stretch }
 
@@ -19,10 +19,14 @@ pub data Event { kind: EventKind, time: Duration, temperature: Degrees, announce
 
 // `mark` is the earlier stretch that new ones are compared with. While charging it's the lowest so
 // far, and otherwise it's the edge from which a sharp fall would be measured.
-internal type Tracker { pub readonly phase: Phase, mark: Stretch? = none }
+internal type Tracker { pub readonly phase: Phase, pub readonly mark: Stretch? = none }
 
 internal fn Tracker.new(settings: Settings) -> Tracker {
   Tracker { phase: if settings.is_charged { :charging } else { :preheating } }
+}
+
+internal spec fn Tracker.follows(self, seen: [Reading]) -> Bool {
+  if @mark is some(mark) { mark.is_part_of(seen) } else { true }
 }
 
 // Takes the stretch that ends with the newest reading, and returns the event that it confirms.

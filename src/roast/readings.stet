@@ -8,8 +8,12 @@ pub data Reading { time: Duration, temperature: Degrees }
 
 // The fewest of the latest readings that number at least `count` and last at least `span`.
 // They're the ones in `kept` from `start` on.
-internal type Window { count: Size, span: Duration, kept: List<Reading> = [], start: Size = 0 }
-  where start <= kept.size
+internal type Window {
+  pub readonly count: Size,
+  pub readonly span: Duration,
+  kept: List<Reading> = [],
+  start: Size = 0,
+} where start <= kept.size
 
 internal fn Window.new(count: Size, span: Duration) -> Window { Window { count, span } }
 
@@ -17,6 +21,9 @@ internal fn Window.readings(self) -> [Reading] { @kept[@start..] }
 
 // Adds a reading, which has to be later than the others, and forgets those no longer needed.
 internal fn Window.push(edit self, reading: Reading) {
+  claim is_suffix(@readings(), (old self).readings() + [reading])
+  claim @count == old @count and @span == old @span
+
   @kept.push(reading)
   while @start < @kept.size and @is_enough(@kept[@start + 1..]) { @start += 1 }
 
@@ -31,4 +38,16 @@ internal fn Window.is_full(self) -> Bool { @is_enough(@readings()) }
 fn Window.is_enough(self, readings: [Reading]) -> Bool {
   [first, .., last] = readings else return false
   readings.size >= @count and last.time - first.time >= @span
+}
+
+internal spec fn is_suffix(part: [Reading], whole: [Reading]) -> Bool {
+  part.size <= whole.size and part == whole[whole.size - part.size..]
+}
+
+internal spec fn is_in_order(readings: [Reading]) -> Bool {
+  every i, earlier in readings {
+    every j, later in readings {
+      if i < j { earlier.time < later.time }
+    }
+  }
 }

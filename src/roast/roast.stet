@@ -1,8 +1,9 @@
 // Splits a coffee roast into phases from live readings of the bean temperature. This module is all
 // that a caller needs to import.
+import ./noise
 import ./phases { Tracker }
 import ./rate
-import ./readings { Window }
+import ./readings { Window, is_in_order, is_suffix }
 import ./settings
 import ./stretches { Stretch }
 
@@ -29,6 +30,7 @@ pub type Detector {
   evidence: Window,                       // The readings that make up the newest stretch.
   trend: Window,                          // The readings that the rate of rise is taken from.
   tracker: Tracker,
+  seen: ProofOnly<List<Reading>> = proof_only([]),  // Every reading so far, for the proofs.
 }
   // Each event comes at most once, and in order.
   claim every i, earlier in @events {
@@ -45,9 +47,12 @@ pub type Detector {
   }
 
   claim every event in @events { @latest is some(latest) and event.announced <= latest }
+  claim every reading in @seen { @latest is some(latest) and reading.time <= latest }
+  claim is_in_order(@seen), is_suffix(@evidence.readings(), @seen), @tracker.follows(@seen)
 
 pub fn Detector.new(settings: Settings) -> Detector {
   claim result.events.is_empty() and result.latest is none and result.settings == settings
+  claim result.seen.is_empty() and (result.phase() is :preheating) == not settings.is_charged
 
   Detector {
     settings,
@@ -72,6 +77,17 @@ pub fn Detector.add(edit self, reading: Reading) -> ignorable Event? fails OutOf
     }
   }
 
+  // No one reading can cause an event, or pass for the beans going in.
+  claim if succeeds { @seen == old @seen + [reading] }
+  claim if succeeds and result is some(event) {
+    every doubted: Duration { noise.is_shown_without(doubted, @seen, @settings, event) }
+  }
+
+  claim if (old self).phase() is :preheating and @phase() is not :preheating {
+    @phase() is :charging
+      and every doubted: Duration { noise.is_charge_shown_without(doubted, @seen, @settings) }
+  }
+
   if @latest is some(latest) and reading.time <= latest {
     fail OutOfOrder { time: reading.time, latest }
   }
@@ -84,6 +100,7 @@ pub fn Detector.add(edit self, reading: Reading) -> ignorable Event? fails OutOf
   }
 
   @latest = reading.time
+  @seen = proof_only(@seen + [reading])
   @trend.push(reading)
   @evidence.push(reading)
   if not @evidence.is_full() { return none }

@@ -181,5 +181,7 @@ test "a reading that isn't later than the last is refused, and changes nothing" 
   before = detector
   time = each(10s, 9s, -1h)
   expect detector.add(Reading { time, temperature: 0 }) fails OutOfOrder { latest: 10s, .. }
-  expect detector == before
+  expect detector.events == before.events and detector.latest == before.latest
+  expect detector.evidence == before.evidence and detector.trend == before.trend
+  expect detector.tracker == before.tracker
 }

@@ -5,7 +5,21 @@ import ./readings { Degrees, Reading }
 // Two or more readings in a row, all of which lie between `low` and `high`.
 internal data Stretch { first: Reading, last: Reading, low: Degrees, high: Degrees }
 
+// The stretch begins and ends with readings that were seen, and its bounds hold for all in between.
+internal spec fn Stretch.is_part_of(self, seen: [Reading]) -> Bool {
+  @first.time < @last.time and seen.has(@first) and seen.has(@last) and every reading in seen {
+    if @first.time <= reading.time <= @last.time { @low <= reading.temperature <= @high }
+  }
+}
+
 internal fn Stretch.of(readings: [Reading]) -> Stretch? {
+  claim (result is not none) == (readings.size >= 2)
+  claim if result is some(stretch) {
+    stretch.first == readings[0]
+      and stretch.last == readings[readings.size - 1]
+      and every reading in readings { stretch.low <= reading.temperature <= stretch.high }
+  }
+
   [first, .., last] = readings else return none
 
   var low = first.temperature, high = first.temperature

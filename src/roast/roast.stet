@@ -1,5 +1,9 @@
 // Splits a coffee roast into phases from live readings of the bean temperature. This module is all
 // that a caller needs to import.
+
+// A crash would leave a roaster blind in the middle of a batch.
+must not panic
+
 import ./noise
 import ./phases { Tracker }
 import ./rate
@@ -46,9 +50,11 @@ pub type Detector {
     @tracker.phase is :preheating | :charging
   }
 
+  // The rest ties the working state to the readings that were seen.
   claim every event in @events { @latest is some(latest) and event.announced <= latest }
   claim every reading in @seen { @latest is some(latest) and reading.time <= latest }
   claim is_in_order(@seen), is_suffix(@evidence.readings(), @seen), @tracker.follows(@seen)
+  claim @trend.count == rate.fewest_readings
 
 pub fn Detector.new(settings: Settings) -> Detector {
   claim result.events.is_empty() and result.latest is none and result.settings == settings
@@ -64,6 +70,7 @@ pub fn Detector.new(settings: Settings) -> Detector {
 
 // Takes the next reading, and returns the event that it confirms, if any.
 pub fn Detector.add(edit self, reading: Reading) -> ignorable Event? fails OutOfOrder {
+  claim never panics
   claim fails == (old @latest is some(latest) and reading.time <= latest)
   claim if fails { identical(self, old self) }
   claim if succeeds { @latest == reading.time and @settings == old @settings }
@@ -120,6 +127,8 @@ pub fn Detector.gap_before(self, time: Duration) -> Duration? {
 // The smoothed rate of rise, in degrees a minute. It's none at first and after a gap, until the
 // readings cover the smoothing time.
 pub fn Detector.rate_of_rise(self) -> F64? {
+  claim never panics
+
   if @trend.is_full() { rate.degrees_per_minute(@trend.readings()) } else { none }
 }
 

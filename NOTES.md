@@ -3,7 +3,7 @@
 ## Open questions
 - **What if the beans are dumped before a threshold is reached?** The dump is announced, and the thresholds that were missed never are. So "in order" allows a skipped event.
 - **What if the beans are dumped before the turning point?** That looks just like the fall after the beans go in, so no dump is announced.
-- **How do we know that the beans went in?** The spec has no such event. The detector waits for a deep, sharp fall, unless it's told that they're already in. A sharp fall as deep as that while the empty drum preheats would be taken for it.
+- **How do we know that the beans went in?** The spec has no such event. The detector waits for a deep, sharp fall, unless it's told that they're already in. A sharp fall as deep as that while the empty drum preheats would be taken for it, and so would the dump in a recording that missed the beans going in.
 
 ## Rules that must always hold
 1. An event that I've been told about is never changed or taken back.
@@ -12,3 +12,17 @@
 4. Each event comes at most once, and in order: turning point, end of drying, end of browning, dump.
 5. A reading that's refused changes nothing.
 6. An ordinary roast gets all four events, close to when they really happened.
+
+## Other rules
+- A reading announces at most one event. If several are due, as when the turning point is above a threshold, they come with the readings that follow.
+- An event's temperature is a level that its whole stretch reached: the highest reading for the turning point, and the lowest for the others.
+- If several stretches are equally low, the first is the turning point.
+- A threshold that's passed in a gap is dated just after the gap, and a dump just before it. A dump in a gap so long that slow cooling explains the fall is missed.
+- Noise that gets into every stretch holds events back for as long as it lasts.
+- A detector follows one batch. After the dump it announces nothing, but still gives the rate of rise.
+- There's no rate of rise until there are four readings that cover the smoothing time, at first and after a gap.
+- Times are trusted. After one that's far in the future, the readings that follow are refused.
+- The threshold for drying has to be below the one for browning.
+- The command rounds temperatures to a thousandth of a degree, ignores other columns, and skips blank lines and rows with an empty temperature.
+- The command stops at the first bad line, and the events that it has printed stand.
+- The command notes each gap on standard error, and says there if it found no turning point. Neither changes the exit code.

@@ -64,7 +64,8 @@ Evidence is always a *stretch*: the latest readings, at least two of them, over 
 
 Proved of the library, for any readings and settings:
 - An announced event is never changed or removed. Wherever you stop a roast, its events are exactly those that the whole roast had announced by then.
-- Each event comes at most once and in order, and the turning point is first.
+- Each event comes at most once and in order. The turning point is first, and browning never ends unless drying has.
+- No event is dated before the one that it follows, and each is dated before its own announcement.
 - No one reading can cause an event. Leave out any reading that you like, and the others still show the sharp fall of the beans going in, the rise after the turning point, the threshold being reached, or the sharp fall of the dump.
 - A reading is refused exactly when it isn't later than the last, and then nothing changes.
 - Adding a reading and asking for the rate of rise never panic.

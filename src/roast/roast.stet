@@ -43,6 +43,19 @@ pub type Detector {
     }
   }
 
+  // No event is dated before the one that it follows, or as late as its own announcement.
+  claim every event in @events { event.time < event.announced }
+  claim every i, earlier in @events {
+    every j, later in @events {
+      if i < j {
+        earlier.time <= later.time and earlier.announced < later.announced
+      }
+    }
+  }
+
+  // Only a dump can skip a threshold, so browning never ends unless drying has.
+  claim every i, event in @events { event.kind is :dump or Int(event.kind) == i }
+
   // The phase is the one that the last event began, and the first event is the turning point.
   claim if @events.last() is some(last) {
     @tracker.phase == last.kind.begins and @events[0].kind is :turning_point
@@ -55,6 +68,14 @@ pub type Detector {
   claim every reading in @seen { @latest is some(latest) and reading.time <= latest }
   claim is_in_order(@seen), is_suffix(@evidence.readings(), @seen), @tracker.follows(@seen)
   claim @trend.count == rate.fewest_readings
+
+  // The next event is dated from the mark or from the newest stretch, so neither may reach back.
+  claim if @tracker.mark is some(mark) {
+    (every event in @events { event.time <= mark.first.time })
+      and every reading in @evidence.readings() { mark.first.time <= reading.time }
+  } else {
+    @events.is_empty()
+  }
 
 pub fn Detector.new(settings: Settings) -> Detector {
   claim result.events.is_empty() and result.latest is none and result.settings == settings

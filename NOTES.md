@@ -8,7 +8,7 @@
 ## Rules that must always hold
 1. An event that I've been told about is never changed or taken back.
 2. Replaying the start of a roast gives exactly the events that the whole roast had announced by then.
-3. One noisy reading is never mistaken for the turning point, a threshold or the dump.
+3. One noisy reading is never mistaken for the turning point, a threshold or the dump. Nor is a dip before the beans go in taken for the turning point, or their going in for the dump.
 4. Each event comes at most once, and in order: turning point, end of drying, end of browning, dump. Only the dump can skip any. None is dated before the one that it follows, or after its own announcement.
 5. A reading that's refused changes nothing.
 6. An ordinary roast gets all four events, close to when they really happened.

@@ -4,11 +4,13 @@ import ./phases { Event }
 import ./readings { Degrees, Reading }
 import ./settings { Settings }
 
-// `doubted` is the time of the reading that's left out.
+// `doubted` is the time of the reading that's left out, and `earlier` has the events before this
+// one. The readings that show an event have to come from its own part of the roast.
 internal spec fn is_shown_without(
   doubted: Duration,
   seen: [Reading],
   settings: Settings,
+  earlier: [Event],
   event: Event,
 ) -> Bool {
   match event.kind {
@@ -20,6 +22,7 @@ internal spec fn is_shown_without(
           and event.time < later.time
           and bottom.temperature <= event.temperature
           and later.temperature.units >= event.temperature.units + settings.turn_rise.units
+          and (settings.is_charged or is_charge_shown_without(doubted, seen, settings, bottom.time))
       }
     }
     :dry_end => reaches_without(doubted, seen, settings.dry_end, event)
@@ -29,21 +32,26 @@ internal spec fn is_shown_without(
         before.time != doubted
           and after.time != doubted
           and before.time <= event.time < after.time
+          and (every previous in earlier { previous.time <= before.time })
+          and before.temperature >= event.temperature
           and is_sharp_fall(before, after, settings.dump_fall, settings.drift)
       }
     }
   }
 }
 
+// The readings up to `deadline` show that the beans went in.
 internal spec fn is_charge_shown_without(
   doubted: Duration,
   seen: [Reading],
   settings: Settings,
+  deadline: Duration,
 ) -> Bool {
   any before in seen {
     any after in seen {
       before.time != doubted
         and after.time != doubted
+        and after.time <= deadline
         and is_sharp_fall(before, after, settings.charge_fall, settings.drift)
     }
   }
@@ -56,7 +64,9 @@ internal spec fn reaches_without(
   event: Event,
 ) -> Bool {
   any reading in seen {
-    reading.time != doubted and reading.time >= event.time and reading.temperature >= level
+    reading.time != doubted
+      and reading.time >= event.time
+      and reading.temperature >= event.temperature >= level
   }
 }
 

@@ -19,14 +19,35 @@ pub data Event { kind: EventKind, time: Duration, temperature: Degrees, announce
 
 // `mark` is the earlier stretch that new ones are compared with. While charging it's the lowest so
 // far, and otherwise it's the edge from which a sharp fall would be measured.
-internal type Tracker { pub readonly phase: Phase, pub readonly mark: Stretch? = none }
+internal type Tracker {
+  pub readonly phase: Phase,
+  pub readonly mark: Stretch? = none,
+  pub readonly charge: ProofOnly<Fall?> = proof_only(none),  // The beans going in, for the proofs.
+}
+
+internal spec data Fall { from: Stretch, to: Stretch }
 
 internal fn Tracker.new(settings: Settings) -> Tracker {
   Tracker { phase: if settings.is_charged { :charging } else { :preheating } }
 }
 
-internal spec fn Tracker.follows(self, seen: [Reading]) -> Bool {
-  if @mark is some(mark) { mark.is_part_of(seen) } else { true }
+// The stretches that it remembers are made of readings that were seen. Unless the beans were in
+// from the start, it's past preheating only after their fall, and the mark is from no earlier than
+// that.
+internal spec fn Tracker.follows(self, seen: [Reading], settings: Settings) -> Bool {
+  (if @mark is some(mark) { mark.is_part_of(seen) } else { true })
+    and if @charge is some(charge) {
+      not settings.is_charged
+        and @phase is not :preheating
+        and charge.from.is_part_of(seen)
+        and charge.to.is_part_of(seen)
+        and charge.to.has_plunged_from(charge.from, settings.charge_fall, settings.drift)
+        and charge.from.is_no_later_than(charge.to)
+        and @mark is some(mark)
+        and charge.to.is_no_later_than(mark)
+    } else {
+      settings.is_charged == (@phase is not :preheating)
+    }
 }
 
 // Takes the stretch that ends with the newest reading, and returns the event that it confirms.
@@ -39,6 +60,7 @@ internal fn Tracker.observe(edit self, settings: Settings, now: Stretch) -> Even
     @mark = if now.high < mark.high { now } else { mark }
   } else if @phase is :preheating
       and now.has_plunged_from(mark, settings.charge_fall, settings.drift) {
+    @charge = proof_only(Fall { from: mark, to: now })
     @begin(:charging, now)
   } else {
     @mark = if now.is_higher_edge_than(mark, settings.drift) { now } else { mark }

@@ -66,7 +66,9 @@ pub type Detector {
   // The rest ties the working state to the readings that were seen.
   claim every event in @events { @latest is some(latest) and event.announced <= latest }
   claim every reading in @seen { @latest is some(latest) and reading.time <= latest }
-  claim is_in_order(@seen), is_suffix(@evidence.readings(), @seen), @tracker.follows(@seen)
+  claim is_in_order(@seen),
+    is_suffix(@evidence.readings(), @seen),
+    @tracker.follows(@seen, @settings)
   claim @trend.count == rate.fewest_readings
 
   // The next event is dated from the mark or from the newest stretch, so neither may reach back.
@@ -108,12 +110,15 @@ pub fn Detector.add(edit self, reading: Reading) -> ignorable Event? fails OutOf
   // No one reading can cause an event, or pass for the beans going in.
   claim if succeeds { @seen == old @seen + [reading] }
   claim if succeeds and result is some(event) {
-    every doubted: Duration { noise.is_shown_without(doubted, @seen, @settings, event) }
+    every doubted: Duration {
+      noise.is_shown_without(doubted, @seen, @settings, old @events, event)
+    }
   }
 
   claim if (old self).phase() is :preheating and @phase() is not :preheating {
-    @phase() is :charging
-      and every doubted: Duration { noise.is_charge_shown_without(doubted, @seen, @settings) }
+    @phase() is :charging and every doubted: Duration {
+      noise.is_charge_shown_without(doubted, @seen, @settings, reading.time)
+    }
   }
 
   if @latest is some(latest) and reading.time <= latest {

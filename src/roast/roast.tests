@@ -47,6 +47,11 @@ test "a drum that wanders as it preheats has no turning point" {
   expect detector.events == [] and detector.phase() == :preheating
 }
 
+test "a dip before the beans go in isn't the bottom of the turning point" {
+  events = events_in(curve([(-900, 100), (-600, 60), (0, 200), (60, 90), (120, 110)]))
+  expect events.map(event => (event.kind, event.time)) == [(:turning_point, 61.5s)]
+}
+
 test "a recording that starts after the fall needs to be told that the beans are in" {
   readings = ordinary_roast().filter(reading => reading.time >= 60s)
   expect events_in(readings) == []
@@ -183,5 +188,5 @@ test "a reading that isn't later than the last is refused, and changes nothing" 
   expect detector.add(Reading { time, temperature: 0 }) fails OutOfOrder { latest: 10s, .. }
   expect detector.events == before.events and detector.latest == before.latest
   expect detector.evidence == before.evidence and detector.trend == before.trend
-  expect detector.tracker == before.tracker
+  expect detector.phase() == before.phase() and detector.tracker.mark == before.tracker.mark
 }

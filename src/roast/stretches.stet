@@ -12,6 +12,11 @@ internal spec fn Stretch.is_part_of(self, seen: [Reading]) -> Bool {
   }
 }
 
+// Neither of its ends is later than the other's. The two may overlap, or be the same.
+internal spec fn Stretch.is_no_later_than(self, other: Stretch) -> Bool {
+  @first.time <= other.first.time and @last.time <= other.last.time
+}
+
 internal fn Stretch.of(readings: [Reading]) -> Stretch? {
   claim (result is not none) == (readings.size >= 2)
   claim if result is some(stretch) {

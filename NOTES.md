@@ -11,7 +11,8 @@
 3. One noisy reading is never mistaken for the turning point, a threshold or the dump. Nor is a dip before the beans go in taken for the turning point, or their going in for the dump.
 4. Each event comes at most once, and in order: turning point, end of drying, end of browning, dump. Only the dump can skip any. None is dated before the one that it follows, or after its own announcement.
 5. A reading that's refused changes nothing.
-6. An ordinary roast gets all four events, close to when they really happened.
+6. Evidence is readings that agree for the whole of the hold, with no gap among them.
+7. An ordinary roast gets all four events, close to when they really happened.
 
 ## Other rules
 - A reading announces at most one event. If several are due, as when the turning point is above a threshold, they come with the readings that follow.

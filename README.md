@@ -66,6 +66,7 @@ Proved of the library, for any readings and settings:
 - An announced event is never changed or removed. Wherever you stop a roast, its events are exactly those that the whole roast had announced by then.
 - Each event comes at most once and in order. The turning point is first, and browning never ends unless drying has.
 - No event is dated before the one that it follows, and each is dated before its own announcement.
+- Each event, and the beans going in, rests on stretches that last the hold and have no gap, and every reading in them agrees. So a burst of noise that's shorter than the hold, or that lies on both sides of a gap, is never a whole stretch.
 - No one reading can cause an event. Leave out any reading that you like, and the others still show the sharp fall of the beans going in, the rise after the turning point, the threshold being reached, or the sharp fall of the dump.
 - Those readings come from the right part of the roast. The bottom of the turning point is no earlier than the fall of the beans going in, unless you said that they were in already, and the fall of the dump begins no earlier than any other event.
 - A reading is refused exactly when it isn't later than the last, and then nothing changes.
@@ -73,5 +74,5 @@ Proved of the library, for any readings and settings:
 
 Only tested:
 - That events are found at all, and their exact times and temperatures. They're compared with a plain model, and with made-up noisy roasts, where each has to be within 15 s of the truth. No recording from a real roaster has been tried.
-- That bursts of noise shorter than a stretch are ignored, and the handling of gaps.
+- How an event that happens in a gap is dated.
 - The value of the rate of rise, and all of the command.

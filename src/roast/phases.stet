@@ -1,4 +1,5 @@
 // Decides when one phase of a roast gives way to the next.
+import ./evidence { Fall, is_charge, is_evidence }
 import ./readings { Degrees, Reading }
 import ./settings { Settings }
 import ./stretches { Stretch }
@@ -25,24 +26,18 @@ internal type Tracker {
   pub readonly charge: ProofOnly<Fall?> = proof_only(none),  // The beans going in, for the proofs.
 }
 
-internal spec data Fall { from: Stretch, to: Stretch }
-
 internal fn Tracker.new(settings: Settings) -> Tracker {
   Tracker { phase: if settings.is_charged { :charging } else { :preheating } }
 }
 
-// The stretches that it remembers are made of readings that were seen. Unless the beans were in
-// from the start, it's past preheating only after their fall, and the mark is from no earlier than
-// that.
+// The stretches that it remembers are evidence. Unless the beans were in from the start, it's past
+// preheating only after their fall, and the mark is from no earlier than that.
 internal spec fn Tracker.follows(self, seen: [Reading], settings: Settings) -> Bool {
-  (if @mark is some(mark) { mark.is_part_of(seen) } else { true })
+  (if @mark is some(mark) { is_evidence(mark, seen, settings) } else { true })
     and if @charge is some(charge) {
       not settings.is_charged
         and @phase is not :preheating
-        and charge.from.is_part_of(seen)
-        and charge.to.is_part_of(seen)
-        and charge.to.has_plunged_from(charge.from, settings.charge_fall, settings.drift)
-        and charge.from.is_no_later_than(charge.to)
+        and is_charge(charge, seen, settings)
         and @mark is some(mark)
         and charge.to.is_no_later_than(mark)
     } else {

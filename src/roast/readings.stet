@@ -40,6 +40,16 @@ fn Window.is_enough(self, readings: [Reading]) -> Bool {
   readings.size >= @count and last.time - first.time >= @span
 }
 
+// It has the latest of the readings that were seen, and there's no gap among them.
+internal spec fn Window.follows(self, seen: [Reading], max_gap: Duration) -> Bool {
+  is_suffix(@readings(), seen)
+    and if @readings().first() is some(first) {
+      has_no_gap(seen, first.time, seen[seen.size - 1].time, max_gap)
+    } else {
+      seen.is_empty()
+    }
+}
+
 internal spec fn is_suffix(part: [Reading], whole: [Reading]) -> Bool {
   part.size <= whole.size and part == whole[whole.size - part.size..]
 }
@@ -48,6 +58,20 @@ internal spec fn is_in_order(readings: [Reading]) -> Bool {
   every i, earlier in readings {
     every j, later in readings {
       if i < j { earlier.time < later.time }
+    }
+  }
+}
+
+// Between these two times, no reading came more than `max_gap` after the one before it.
+internal spec fn has_no_gap(
+  seen: [Reading],
+  from: Duration,
+  to: Duration,
+  max_gap: Duration,
+) -> Bool {
+  every i in 1..seen.size {
+    if from <= seen[i - 1].time and seen[i].time <= to {
+      seen[i].time - seen[i - 1].time <= max_gap
     }
   }
 }

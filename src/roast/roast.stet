@@ -4,10 +4,12 @@
 // A crash would leave a roaster blind in the middle of a batch.
 must not panic
 
+import ./evidence { is_confirmed }
+import ./lemmas
 import ./noise
 import ./phases { Tracker }
 import ./rate
-import ./readings { Window, is_in_order, is_suffix }
+import ./readings { Window, is_in_order }
 import ./settings
 import ./stretches { Stretch }
 
@@ -66,9 +68,9 @@ pub type Detector {
   // The rest ties the working state to the readings that were seen.
   claim every event in @events { @latest is some(latest) and event.announced <= latest }
   claim every reading in @seen { @latest is some(latest) and reading.time <= latest }
-  claim is_in_order(@seen),
-    is_suffix(@evidence.readings(), @seen),
-    @tracker.follows(@seen, @settings)
+  claim @latest == @seen.last()?.time, is_in_order(@seen), @tracker.follows(@seen, @settings)
+  claim @evidence.count == 2, @evidence.span == @settings.hold
+  claim @evidence.follows(@seen, @settings.max_gap)
   claim @trend.count == rate.fewest_readings
 
   // The next event is dated from the mark or from the newest stretch, so neither may reach back.
@@ -107,6 +109,9 @@ pub fn Detector.add(edit self, reading: Reading) -> ignorable Event? fails OutOf
     }
   }
 
+  // An event rests on stretches that last the hold and have no gap.
+  claim if succeeds and result is some(event) { is_confirmed(event, @seen, @settings) }
+
   // No one reading can cause an event, or pass for the beans going in.
   claim if succeeds { @seen == old @seen + [reading] }
   claim if succeeds and result is some(event) {
@@ -139,7 +144,11 @@ pub fn Detector.add(edit self, reading: Reading) -> ignorable Event? fails OutOf
   if not @evidence.is_full() { return none }
 
   stretch = Stretch.of(@evidence.readings()) else panic("a full window has two readings")
-  event = try @tracker.observe(@settings, stretch)
+  spec mark = @tracker.mark else stretch
+  observed = @tracker.observe(@settings, stretch)
+  proof lemmas.charge_is_shown(@seen, @settings, @tracker.charge, reading.time)
+  event = try observed
+  proof lemmas.event_is_shown(@seen, @settings, @tracker.charge, mark, stretch, @events, event)
   @events.push(event)
   event
 }

@@ -1,0 +1,68 @@
+// Says what counts as evidence for each event. It's written apart from the code that decides, and
+// shares no arithmetic with it.
+import ./noise { is_sharp_fall }
+import ./phases { Event }
+import ./readings { Degrees, Reading, has_no_gap }
+import ./settings { Settings }
+import ./stretches { Stretch }
+
+// Two or more of the readings in a row, which last the hold and have no gap among them.
+internal spec fn is_evidence(stretch: Stretch, seen: [Reading], settings: Settings) -> Bool {
+  stretch.is_part_of(seen)
+    and stretch.last.time - stretch.first.time >= settings.hold
+    and has_no_gap(seen, stretch.first.time, stretch.last.time, settings.max_gap)
+}
+
+internal spec fn shows_rise(from: Stretch, to: Stretch, rise: Degrees) -> Bool {
+  from.is_no_later_than(to) and to.low.units >= from.high.units + rise.units
+}
+
+// The fall is sharp even from the lowest level to the highest, and over the longest time.
+internal spec fn shows_fall(from: Stretch, to: Stretch, fall: Degrees, drift: Degrees) -> Bool {
+  from.is_no_later_than(to)
+    and is_sharp_fall(
+      Reading { time: from.first.time, temperature: from.low },
+      Reading { time: to.last.time, temperature: to.high },
+      fall,
+      drift,
+    )
+}
+
+internal spec data Fall { from: Stretch, to: Stretch }
+
+// This fall is evidence that the beans went in.
+internal spec fn is_charge(fall: Fall, seen: [Reading], settings: Settings) -> Bool {
+  is_evidence(fall.from, seen, settings)
+    and is_evidence(fall.to, seen, settings)
+    and shows_fall(fall.from, fall.to, settings.charge_fall, settings.drift)
+}
+
+// The event rests on evidence, and its time and temperature are taken from that.
+internal spec fn is_confirmed(event: Event, seen: [Reading], settings: Settings) -> Bool {
+  any earlier: Stretch {
+    any now: Stretch {
+      is_evidence(earlier, seen, settings)
+        and is_evidence(now, seen, settings)
+        and confirms(earlier, now, settings, event)
+    }
+  }
+}
+
+internal spec fn confirms(
+  earlier: Stretch,
+  now: Stretch,
+  settings: Settings,
+  event: Event,
+) -> Bool {
+  event.announced == now.last.time and match event.kind {
+    :turning_point => shows_rise(earlier, now, settings.turn_rise)
+      and earlier.first.time <= event.time < earlier.last.time
+      and event.temperature == earlier.high
+    :dry_end => event.time == now.first.time and event.temperature == now.low >= settings.dry_end
+    :browning_end =>
+      event.time == now.first.time and event.temperature == now.low >= settings.browning_end
+    :dump => shows_fall(earlier, now, settings.dump_fall, settings.drift)
+      and event.time == earlier.last.time
+      and event.temperature == earlier.low
+  }
+}

@@ -1,0 +1,63 @@
+// Steps in the proof of `Detector.add`. No rule is stated here.
+import ./evidence { Fall, confirms, is_charge }
+import ./noise { is_charge_shown_without, is_shown_without }
+import ./phases { Event }
+import ./readings { Reading }
+import ./settings { Settings }
+import ./stretches { Stretch }
+
+// ## Witnesses
+// A stretch has two ends, and only one of them can be the doubted reading.
+
+spec fn first_without(doubted: Duration, stretch: Stretch) -> Reading {
+  if stretch.first.time == doubted { stretch.last } else { stretch.first }
+}
+
+spec fn last_without(doubted: Duration, stretch: Stretch) -> Reading {
+  if stretch.last.time == doubted { stretch.first } else { stretch.last }
+}
+
+proof fn fall_is_shown(
+  doubted: Duration,
+  seen: [Reading],
+  settings: Settings,
+  charge: Fall,
+  deadline: Duration,
+) {
+  require is_charge(charge, seen, settings), first_without(doubted, charge.to).time <= deadline
+  claim is_charge_shown_without(doubted, seen, settings, deadline)
+}
+
+internal proof fn charge_is_shown(
+  seen: [Reading],
+  settings: Settings,
+  charge: Fall?,
+  now: Duration,
+) {
+  require if charge is some(fall) { is_charge(fall, seen, settings) and fall.to.last.time <= now }
+  claim every doubted: Duration {
+    charge is none or is_charge_shown_without(doubted, seen, settings, now)
+  } by {
+    if charge is some(fall) { fall_is_shown(doubted, seen, settings, fall, now) }
+  }
+}
+
+internal proof fn event_is_shown(
+  seen: [Reading],
+  settings: Settings,
+  charge: Fall?,
+  mark: Stretch,
+  now: Stretch,
+  earlier: [Event],
+  event: Event,
+) {
+  require mark.is_part_of(seen), now.is_part_of(seen), confirms(mark, now, settings, event)
+  require every previous in earlier { previous.time <= mark.first.time }
+  require settings.is_charged
+    or charge is some(fall) and is_charge(fall, seen, settings) and fall.to.is_no_later_than(mark)
+  claim every doubted: Duration { is_shown_without(doubted, seen, settings, earlier, event) } by {
+    if not settings.is_charged and charge is some(fall) {
+      fall_is_shown(doubted, seen, settings, fall, last_without(doubted, mark).time)
+    }
+  }
+}

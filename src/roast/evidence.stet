@@ -8,6 +8,10 @@ import ./stretches { Stretch }
 
 // Two or more of the readings in a row, which last the hold and have no gap among them.
 internal spec fn is_evidence(stretch: Stretch, seen: [Reading], settings: Settings) -> Bool {
+  opaque
+
+  claim if result { stretch.is_part_of(seen) }
+
   stretch.is_part_of(seen)
     and stretch.last.time - stretch.first.time >= settings.hold
     and has_no_gap(seen, stretch.first.time, stretch.last.time, settings.max_gap)

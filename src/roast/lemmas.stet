@@ -1,10 +1,32 @@
 // Steps in the proof of `Detector.add`. No rule is stated here.
-import ./evidence { Fall, confirms, is_charge }
+import ./evidence { Fall, confirms, is_charge, is_evidence }
 import ./noise { is_charge_shown_without, is_shown_without }
 import ./phases { Event }
-import ./readings { Reading }
+import ./readings { Reading, Window, is_in_order }
 import ./settings { Settings }
 import ./stretches { Stretch }
+
+// ## Stretches
+
+// A new reading takes no evidence away, and the only evidence that it adds ends with it.
+internal proof fn evidence_is_kept(before: [Reading], reading: Reading, settings: Settings) {
+  require every earlier in before { earlier.time < reading.time }
+  claim every stretch: Stretch {
+    is_evidence(stretch, before, settings)
+      == (is_evidence(stretch, before + [reading], settings) and stretch.last.time < reading.time)
+  }
+}
+
+internal proof fn window_is_evidence(
+  window: Window,
+  seen: [Reading],
+  settings: Settings,
+  now: Stretch,
+) {
+  require is_in_order(seen), window.follows(seen, settings.max_gap), window.is_full()
+  require window.span == settings.hold, Stretch.of(window.readings()) == now
+  claim is_evidence(now, seen, settings)
+}
 
 // ## Witnesses
 // A stretch has two ends, and only one of them can be the doubted reading.

@@ -1,8 +1,16 @@
 // Smooths the rate of rise.
-import ./readings { Degrees, Reading }
+import ./readings { Degrees, Reading, has_no_gap }
+import ./settings { Settings }
 
 // The first and last readings only help to judge their neighbors, and a line needs two points.
 internal const fewest_readings = 4
+
+// From `start` on there are four readings or more, which cover the smoothing time with no gap.
+internal spec fn can_start_at(start: Int, seen: [Reading], settings: Settings) -> Bool {
+  0 <= start <= seen.size - 4
+    and seen[seen.size - 1].time - seen[start].time >= settings.smoothing
+    and has_no_gap(seen, seen[start].time, seen[seen.size - 1].time, settings.max_gap)
+}
 
 // Returns the slope, in degrees a minute, of the least-squares line through the readings, whose
 // times have to increase. One spike would tilt that line for as long as it's among them, so each

@@ -22,6 +22,8 @@ internal fn Window.readings(self) -> [Reading] { @kept[@start..] }
 // Adds a reading, which has to be later than the others, and forgets those no longer needed.
 internal fn Window.push(edit self, reading: Reading) {
   claim is_suffix(@readings(), (old self).readings() + [reading])
+  claim @is_enough(@readings()) or @readings() == (old self).readings() + [reading]
+  claim @readings().is_empty() or not @is_enough(@readings()[1..])
   claim @count == old @count and @span == old @span
 
   @kept.push(reading)
@@ -40,13 +42,18 @@ fn Window.is_enough(self, readings: [Reading]) -> Bool {
   readings.size >= @count and last.time - first.time >= @span
 }
 
-// It has the latest of the readings that were seen, and there's no gap among them.
+// It has the latest of the readings that were seen, with no gap among them. It has no more than it
+// needs, and if it has too few, that's because there are no more since the start or the last gap.
 internal spec fn Window.follows(self, seen: [Reading], max_gap: Duration) -> Bool {
-  is_suffix(@readings(), seen)
-    and if @readings().first() is some(first) {
-      has_no_gap(seen, first.time, seen[seen.size - 1].time, max_gap)
-    } else {
+  held = @readings()
+  start = seen.size - held.size
+  is_suffix(held, seen)
+    and if held.is_empty() {
       seen.is_empty()
+    } else {
+      has_no_gap(seen, held[0].time, seen[seen.size - 1].time, max_gap)
+        and not @is_enough(held[1..])
+        and (@is_enough(held) or start == 0 or seen[start].time - seen[start - 1].time > max_gap)
     }
 }
 

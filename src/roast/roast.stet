@@ -71,7 +71,8 @@ pub type Detector {
   claim @latest == @seen.last()?.time, is_in_order(@seen), @tracker.follows(@seen, @settings)
   claim @evidence.count == 2, @evidence.span == @settings.hold
   claim @evidence.follows(@seen, @settings.max_gap)
-  claim @trend.count == rate.fewest_readings
+  claim @trend.count == rate.fewest_readings, @trend.span == @settings.smoothing
+  claim @trend.follows(@seen, @settings.max_gap)
 
   // The next event is dated from the mark or from the newest stretch, so neither may reach back.
   claim if @tracker.mark is some(mark) {
@@ -137,6 +138,7 @@ pub fn Detector.add(edit self, reading: Reading) -> ignorable Event? fails OutOf
     @trend.clear()
   }
 
+  proof lemmas.evidence_is_kept(@seen, reading, @settings)
   @latest = reading.time
   @seen = proof_only(@seen + [reading])
   @trend.push(reading)
@@ -144,6 +146,7 @@ pub fn Detector.add(edit self, reading: Reading) -> ignorable Event? fails OutOf
   if not @evidence.is_full() { return none }
 
   stretch = Stretch.of(@evidence.readings()) else panic("a full window has two readings")
+  proof lemmas.window_is_evidence(@evidence, @seen, @settings, stretch)
   spec mark = @tracker.mark else stretch
   observed = @tracker.observe(@settings, stretch)
   proof lemmas.charge_is_shown(@seen, @settings, @tracker.charge, reading.time)
@@ -163,6 +166,8 @@ pub fn Detector.gap_before(self, time: Duration) -> Duration? {
 // readings cover the smoothing time.
 pub fn Detector.rate_of_rise(self) -> F64? {
   claim never panics
+  claim (result is not none)
+    == any start in 0..@seen.size { rate.can_start_at(start, @seen, @settings) }
 
   if @trend.is_full() { rate.degrees_per_minute(@trend.readings()) } else { none }
 }

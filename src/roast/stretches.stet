@@ -25,6 +25,11 @@ internal fn Stretch.of(readings: [Reading]) -> Stretch? {
       and every reading in readings { stretch.low <= reading.temperature <= stretch.high }
   }
 
+  claim if result is some(stretch) {
+    readings.any(reading => reading.temperature == stretch.low)
+      and readings.any(reading => reading.temperature == stretch.high)
+  }
+
   [first, .., last] = readings else return none
 
   var low = first.temperature, high = first.temperature

@@ -12,10 +12,12 @@
 4. Each event comes at most once, and in order: turning point, end of drying, end of browning, dump. Only the dump can skip any. None is dated before the one that it follows, or after its own announcement.
 5. A reading that's refused changes nothing.
 6. Evidence is readings that agree for the whole of the hold, with no gap among them.
-7. An ordinary roast gets all four events, close to when they really happened.
+7. The detector never stays silent: an event is announced as soon as there is evidence for it.
+8. An ordinary roast gets all four events, close to when they really happened.
 
 ## Other rules
 - A reading announces at most one event. If several are due, as when the turning point is above a threshold, they come with the readings that follow.
+- The fall of a dump is measured from the stretch that confirmed the last event, or a later one. A dump comes first if a threshold is due with the same reading.
 - An event's temperature is a level that its whole stretch reached: the highest reading for the turning point, and the lowest for the others.
 - If several stretches are equally low, the first is the turning point.
 - A threshold that's passed in a gap is dated just after the gap, and a dump just before it. A dump in a gap so long that slow cooling explains the fall is missed.

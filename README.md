@@ -69,11 +69,12 @@ Proved of the library, for any readings and settings:
 - Each event, and the beans going in, rests on stretches that last the hold and have no gap, and every reading in them agrees. So a burst of noise that's shorter than the hold, or that lies on both sides of a gap, is never a whole stretch.
 - No one reading can cause an event. Leave out any reading that you like, and the others still show the sharp fall of the beans going in, the rise after the turning point, the threshold being reached, or the sharp fall of the dump.
 - Those readings come from the right part of the roast. The bottom of the turning point is no earlier than the fall of the beans going in, unless you said that they were in already, and the fall of the dump begins no earlier than any other event.
+- Nothing is missed or late. Wherever the readings hold the stretches that the table asks for, the next event is announced by the end of the last of them. Which stretches count is in NOTES.md: a threshold waits for the event before it, and a dump's fall is measured from the event before it.
 - A reading is refused exactly when it isn't later than the last, and then nothing changes.
 - There's a rate of rise exactly when the latest readings number at least four and cover the smoothing time with no gap.
 - Adding a reading and asking for the rate of rise never panic.
 
 Only tested:
-- That events are found at all, and their exact times and temperatures. They're compared with a plain model, and with made-up noisy roasts, where each has to be within 15 s of the truth. No recording from a real roaster has been tried.
+- The events' exact times and temperatures, and that the settings suit a roast. They're compared with a plain model, and with made-up noisy roasts, where each has to be within 15 s of the truth. No recording from a real roaster has been tried.
 - How an event that happens in a gap is dated.
 - The value of the rate of rise, and all of the command.

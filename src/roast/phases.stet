@@ -1,4 +1,5 @@
 // Decides when one phase of a roast gives way to the next.
+import ./deadlines { are_beans_in_by }
 import ./evidence { Fall, is_charge, is_evidence }
 import ./readings { Degrees, Reading }
 import ./settings { Settings }
@@ -43,6 +44,26 @@ internal spec fn Tracker.follows(self, seen: [Reading], settings: Settings) -> B
     } else {
       settings.is_charged == (@phase is not :preheating)
     }
+}
+
+// No evidence from this phase would make a better mark, so it's safe to forget all the rest.
+internal spec fn Tracker.has_best_mark(
+  self,
+  seen: [Reading],
+  settings: Settings,
+  events: [Event],
+) -> Bool {
+  every other: Stretch {
+    if is_evidence(other, seen, settings) {
+      @mark is some(mark)
+        and if @phase is :charging {
+          not are_beans_in_by(other.last.time, settings, @charge) or mark.high <= other.high
+        } else {
+          events.last() is some(last) and other.last.time < last.announced
+            or mark.is_higher_edge_than(other, settings.drift)
+        }
+    }
+  }
 }
 
 // Takes the stretch that ends with the newest reading, and returns the event that it confirms.

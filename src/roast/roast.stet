@@ -4,6 +4,7 @@
 // A crash would leave a roaster blind in the middle of a batch.
 must not panic
 
+import ./deadlines
 import ./evidence { is_confirmed }
 import ./lemmas
 import ./noise
@@ -65,10 +66,17 @@ pub type Detector {
     @tracker.phase is :preheating | :charging
   }
 
+  // Nothing is missed, and nothing is announced later than its evidence.
+  claim deadlines.no_charge_is_missed(@seen, @settings, @tracker.charge)
+  claim deadlines.no_turn_is_missed(@seen, @settings, @tracker.charge, @events)
+  claim deadlines.no_threshold_is_missed(@seen, @settings, @events)
+  claim deadlines.no_dump_is_missed(@seen, @settings, @events)
+
   // The rest ties the working state to the readings that were seen.
   claim every event in @events { @latest is some(latest) and event.announced <= latest }
   claim every reading in @seen { @latest is some(latest) and reading.time <= latest }
   claim @latest == @seen.last()?.time, is_in_order(@seen), @tracker.follows(@seen, @settings)
+  claim @tracker.has_best_mark(@seen, @settings, @events)
   claim @evidence.count == 2, @evidence.span == @settings.hold
   claim @evidence.follows(@seen, @settings.max_gap)
   claim @trend.count == rate.fewest_readings, @trend.span == @settings.smoothing
@@ -143,6 +151,7 @@ pub fn Detector.add(edit self, reading: Reading) -> ignorable Event? fails OutOf
   @seen = proof_only(@seen + [reading])
   @trend.push(reading)
   @evidence.push(reading)
+  proof lemmas.window_is_shortest(@evidence, @seen, @settings)
   if not @evidence.is_full() { return none }
 
   stretch = Stretch.of(@evidence.readings()) else panic("a full window has two readings")

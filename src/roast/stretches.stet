@@ -17,6 +17,14 @@ internal spec fn Stretch.is_no_later_than(self, other: Stretch) -> Bool {
   @first.time <= other.first.time and @last.time <= other.last.time
 }
 
+// It has at least the readings of `other`, and ends with the same one.
+internal spec fn Stretch.covers(self, other: Stretch) -> Bool {
+  @first.time <= other.first.time
+    and @last.time == other.last.time
+    and @low <= other.low
+    and other.high <= @high
+}
+
 internal fn Stretch.of(readings: [Reading]) -> Stretch? {
   claim (result is not none) == (readings.size >= 2)
   claim if result is some(stretch) {

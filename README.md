@@ -66,7 +66,8 @@ Proved of the library, for any readings and settings:
 - An announced event is never changed or removed. Wherever you stop a roast, its events are exactly those that the whole roast had announced by then.
 - Each event comes at most once and in order. The turning point is first, and browning never ends unless drying has.
 - No event is dated before the one that it follows, and each is dated before its own announcement.
-- Each event, and the beans going in, rests on stretches that last the hold and have no gap, and every reading in them agrees. So a burst of noise that's shorter than the hold, or that lies on both sides of a gap, is never a whole stretch.
+- Each event, and the beans going in, rests on stretches from its own phase that last the hold and have no gap, and every reading in them agrees. So a burst of noise that's shorter than the hold, or that lies on both sides of a gap, is never a whole stretch.
+- No stretch between the beans going in and the announcement of the turning point was lower than the turning point.
 - No one reading can cause an event. Leave out any reading that you like, and the others still show the sharp fall of the beans going in, the rise after the turning point, the threshold being reached, or the sharp fall of the dump.
 - Those readings come from the right part of the roast. The bottom of the turning point is no earlier than the fall of the beans going in, unless you said that they were in already, and the fall of the dump begins no earlier than any other event.
 - Nothing is missed or late. Wherever the readings hold the stretches that the table asks for, the next event is announced by the end of the last of them. Which stretches count is in NOTES.md: a threshold waits for the event before it, and a dump's fall is measured from the event before it.

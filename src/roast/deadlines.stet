@@ -1,6 +1,6 @@
 // Says that the detector never stays silent. Wherever the readings hold evidence for the next
 // event, it was announced by the time that evidence ended.
-import ./evidence { Fall, is_evidence, shows_fall, shows_rise }
+import ./evidence { Fall, are_beans_in_by, is_evidence, shows_fall, shows_rise }
 import ./phases { Event }
 import ./readings { Reading }
 import ./settings { Settings }
@@ -72,10 +72,6 @@ internal spec fn no_dump_is_missed(seen: [Reading], settings: Settings, events: 
       }
     }
   }
-}
-
-internal spec fn are_beans_in_by(time: Duration, settings: Settings, charge: Fall?) -> Bool {
-  settings.is_charged or charge is some(fall) and fall.to.last.time <= time
 }
 
 spec fn is_announced_by(deadline: Duration, events: [Event], index: Int) -> Bool {

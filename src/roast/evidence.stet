@@ -41,13 +41,44 @@ internal spec fn is_charge(fall: Fall, seen: [Reading], settings: Settings) -> B
     and shows_fall(fall.from, fall.to, settings.charge_fall, settings.drift)
 }
 
-// The event rests on evidence, and its time and temperature are taken from that.
-internal spec fn is_confirmed(event: Event, seen: [Reading], settings: Settings) -> Bool {
-  any earlier: Stretch {
-    any now: Stretch {
-      is_evidence(earlier, seen, settings)
-        and is_evidence(now, seen, settings)
-        and confirms(earlier, now, settings, event)
+// `charge` is the fall that showed the beans going in, if there has been one.
+internal spec fn are_beans_in_by(time: Duration, settings: Settings, charge: Fall?) -> Bool {
+  settings.is_charged or charge is some(fall) and fall.to.last.time <= time
+}
+
+// Each event rests on evidence from its own phase, and takes its time and temperature from that.
+internal spec fn are_confirmed(
+  events: [Event],
+  seen: [Reading],
+  settings: Settings,
+  charge: Fall?,
+) -> Bool {
+  every i, event in events {
+    any earlier: Stretch {
+      any now: Stretch {
+        is_evidence(earlier, seen, settings)
+          and is_evidence(now, seen, settings)
+          and are_beans_in_by(earlier.last.time, settings, charge)
+          and (i == 0 or events[i - 1].announced <= earlier.last.time)
+          and confirms(earlier, now, settings, event)
+      }
+    }
+  }
+}
+
+// No stretch from the beans going in to the announcement of the turning point was lower than it.
+internal spec fn is_turn_lowest(
+  events: [Event],
+  seen: [Reading],
+  settings: Settings,
+  charge: Fall?,
+) -> Bool {
+  every stretch: Stretch {
+    if events.first() is some(turn)
+        and is_evidence(stretch, seen, settings)
+        and are_beans_in_by(stretch.last.time, settings, charge)
+        and stretch.last.time <= turn.announced {
+      turn.temperature <= stretch.high
     }
   }
 }

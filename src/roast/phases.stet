@@ -1,6 +1,5 @@
 // Decides when one phase of a roast gives way to the next.
-import ./deadlines { are_beans_in_by }
-import ./evidence { Fall, is_charge, is_evidence }
+import ./evidence { Fall, are_beans_in_by, is_charge, is_evidence }
 import ./readings { Degrees, Reading }
 import ./settings { Settings }
 import ./stretches { Stretch }

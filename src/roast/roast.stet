@@ -5,7 +5,7 @@
 must not panic
 
 import ./deadlines
-import ./evidence { is_confirmed }
+import ./evidence { are_confirmed, is_turn_lowest }
 import ./lemmas
 import ./noise
 import ./phases { Tracker }
@@ -66,6 +66,10 @@ pub type Detector {
     @tracker.phase is :preheating | :charging
   }
 
+  // Events rest on stretches that last the hold and have no gap.
+  claim are_confirmed(@events, @seen, @settings, @tracker.charge)
+  claim is_turn_lowest(@events, @seen, @settings, @tracker.charge)
+
   // Nothing is missed, and nothing is announced later than its evidence.
   claim deadlines.no_charge_is_missed(@seen, @settings, @tracker.charge)
   claim deadlines.no_turn_is_missed(@seen, @settings, @tracker.charge, @events)
@@ -84,8 +88,9 @@ pub type Detector {
 
   // The next event is dated from the mark or from the newest stretch, so neither may reach back.
   claim if @tracker.mark is some(mark) {
-    (every event in @events { event.time <= mark.first.time })
-      and every reading in @evidence.readings() { mark.first.time <= reading.time }
+    (every event in @events {
+      event.time <= mark.first.time and event.announced <= mark.last.time
+    }) and every reading in @evidence.readings() { mark.first.time <= reading.time }
   } else {
     @events.is_empty()
   }
@@ -117,9 +122,6 @@ pub fn Detector.add(edit self, reading: Reading) -> ignorable Event? fails OutOf
       @events == old @events
     }
   }
-
-  // An event rests on stretches that last the hold and have no gap.
-  claim if succeeds and result is some(event) { is_confirmed(event, @seen, @settings) }
 
   // No one reading can cause an event, or pass for the beans going in.
   claim if succeeds { @seen == old @seen + [reading] }

@@ -71,6 +71,7 @@ Proved of the library, for any readings and settings:
 - No one reading can cause an event. Leave out any reading that you like, and the others still show the sharp fall of the beans going in, the rise after the turning point, the threshold being reached, or the sharp fall of the dump.
 - Those readings come from the right part of the roast. The bottom of the turning point is no earlier than the fall of the beans going in, unless you said that they were in already, and the fall of the dump begins no earlier than any other event.
 - Nothing is missed or late. Wherever the readings hold the stretches that the table asks for, the next event is announced by the end of the last of them. Which stretches count is in NOTES.md: a threshold waits for the event before it, and a dump's fall is measured from the event before it.
+- A roast gets all four events if its readings fall sharply, turn, pass both thresholds and fall sharply again, and do none of those out of turn.
 - A reading is refused exactly when it isn't later than the last, and then nothing changes.
 - There's a rate of rise exactly when the latest readings number at least four and cover the smoothing time with no gap.
 - Adding a reading and asking for the rate of rise never panic.

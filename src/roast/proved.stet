@@ -1,5 +1,7 @@
 // Rules about more than one call. Nothing runs these functions, which are here to be proved.
-import ./roast { Detector, Reading }
+import ./evidence { Fall, is_charge, is_evidence, shows_fall, shows_rise }
+import ./roast { Detector, Reading, Settings }
+import ./stretches { Stretch }
 
 // Stop a roast anywhere, and its events are exactly those that the whole roast had announced by
 // then, whatever readings come later. That includes readings that are refused.
@@ -16,4 +18,72 @@ pub fn half_agrees_with_whole(half: Detector, later_readings: [Reading]) -> Bool
   }
 
   whole.events.filter(event => event.announced <= stopped_at) == half.events
+}
+
+// The stretches that give an ordinary roast its shape.
+pub spec data Landmarks {
+  charge: Fall,
+  bottom: Stretch,
+  risen: Stretch,
+  dry: Stretch,
+  brown: Stretch,
+  dump: Fall,
+}
+
+// A roast gets all four events if its readings fall sharply, turn, pass both thresholds and fall
+// sharply again, whatever else they do, short of doing one of those out of turn. This asks nothing
+// of the detector but which readings it took, and its settings.
+pub proof fn ordinary_roast_gets_all_events(detector: Detector, roast: Landmarks) {
+  require has_shape(detector.seen, detector.settings, roast)
+  require has_nothing_out_of_turn(detector.seen, detector.settings, roast)
+  claim detector.events is [turn, dry, brown, dump]
+    and turn.kind is :turning_point
+    and roast.bottom.last.time < turn.announced <= roast.risen.last.time
+    and dry.kind is :dry_end
+    and dry.announced <= roast.dry.last.time
+    and brown.kind is :browning_end
+    and brown.announced <= roast.brown.last.time
+    and dump.kind is :dump
+    and roast.brown.last.time < dump.announced <= roast.dump.to.last.time
+}
+
+spec fn has_shape(seen: [Reading], settings: Settings, roast: Landmarks) -> Bool {
+  (settings.is_charged
+      or is_charge(roast.charge, seen, settings)
+        and roast.charge.to.last.time <= roast.bottom.last.time)
+    and is_evidence(roast.bottom, seen, settings)
+    and is_evidence(roast.risen, seen, settings)
+    and is_evidence(roast.dry, seen, settings)
+    and is_evidence(roast.brown, seen, settings)
+    and is_evidence(roast.dump.from, seen, settings)
+    and is_evidence(roast.dump.to, seen, settings)
+    and shows_rise(roast.bottom, roast.risen, settings.turn_rise)
+    and roast.dry.low >= settings.dry_end
+    and roast.brown.low >= settings.browning_end
+    and shows_fall(roast.dump.from, roast.dump.to, settings.dump_fall, settings.drift)
+    and roast.risen.last.time
+      < roast.dry.last.time
+      < roast.brown.last.time
+      <= roast.dump.from.last.time
+}
+
+// There's no fall like the beans' before they go in, no rise from then to the bottom, and no fall
+// like a dump from then to the end of browning.
+spec fn has_nothing_out_of_turn(seen: [Reading], settings: Settings, roast: Landmarks) -> Bool {
+  every from: Stretch {
+    every to: Stretch {
+      if is_evidence(from, seen, settings) and is_evidence(to, seen, settings) {
+        is_early_charge = not settings.is_charged
+          and to.last.time < roast.charge.to.last.time
+          and shows_fall(from, to, settings.charge_fall, settings.drift)
+        is_early_turn = (settings.is_charged or roast.charge.to.last.time <= from.last.time)
+          and to.last.time <= roast.bottom.last.time
+          and shows_rise(from, to, settings.turn_rise)
+        is_early_dump = roast.bottom.last.time < from.last.time
+          and to.last.time <= roast.brown.last.time
+          and shows_fall(from, to, settings.dump_fall, settings.drift)
+        not (is_early_charge or is_early_turn or is_early_dump)
+      }
+    }
+  }
 }

@@ -37,7 +37,8 @@ pub type Detector {
   evidence: Window,                       // The readings that make up the newest stretch.
   trend: Window,                          // The readings that the rate of rise is taken from.
   tracker: Tracker,
-  seen: ProofOnly<List<Reading>> = proof_only([]),  // Every reading so far, for the proofs.
+  // Every reading so far, for the proofs.
+  pub readonly seen: ProofOnly<List<Reading>> = proof_only([]),
 }
   // Each event comes at most once, and in order.
   claim every i, earlier in @events {

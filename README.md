@@ -79,4 +79,5 @@ Proved of the library, for any readings and settings:
 Only tested:
 - The events' exact times and temperatures, and that the settings suit a roast. They're compared with a plain model, and with made-up noisy roasts, where each has to be within 15 s of the truth. No recording from a real roaster has been tried.
 - How an event that happens in a gap is dated.
-- The value of the rate of rise, and all of the command.
+- The value of the rate of rise. It's compared with a plain model after every reading, at uneven times and across gaps, and with the true rate of the made-up roasts.
+- All of the command.

@@ -43,6 +43,28 @@ fn wild_roast(seed: u64) -> (Settings, List<Reading>) {
   (settings, readings)
 }
 
+// The same walk, at uneven times and far from time zero. The hold and the smoothing time may be
+// shorter than the wait between readings, or longer than a gap. Quarter seconds are exact as
+// floats.
+fn uneven_roast(seed: u64) -> (Settings, List<Reading>) {
+  (settings, walk) = wild_roast(seed)
+  var rng = random.new(seed), time = rng.between(-1, 1) * 1_800_000_000s, readings = List<Reading>()
+  for reading in walk {
+    time += rng.between(1, if rng.chance(0.1) { 12 } else { 4 }) * 250ms
+    readings.push(Reading { ..reading, time })
+  }
+
+  (
+    Settings {
+      ..settings,
+      hold: rng.between(1, 12) * 250ms,
+      smoothing: rng.between(1, 32) * 250ms,
+      max_gap: rng.between(4, 10) * 250ms,
+    },
+    readings,
+  )
+}
+
 test "replaying the start of a roast gives the events that had been announced by then" (seed: u64) {
   (settings, readings) = wild_roast(seed)
   whole = events_in(readings, settings)
@@ -145,6 +167,80 @@ test "the detector agrees with the plain model" (seed: u64) {
   expect events_in(readings, settings) == model_events(readings, settings)
 }
 
+test "it agrees at uneven times too" (seed: u64) {
+  (settings, readings) = uneven_roast(seed)
+  expect events_in(readings, settings) == model_events(readings, settings)
+}
+
+// The model's tests would say little if the walks stopped reaching some event.
+test "the wild curves have roasts with all four events, and with early dumps" {
+  is_uneven = each(false, true)
+  var outcomes = Set<List<EventKind>>()
+  for seed in 0..300 {
+    (settings, readings) = if is_uneven { uneven_roast(u64(seed)) } else { wild_roast(u64(seed)) }
+    outcomes.add(events_in(readings, settings).map(event => event.kind))
+  }
+
+  // There may be no event, or else one to three in order, with or without a dump after them.
+  expect outcomes.size == 7
+}
+
+// ## A plain model of the rate of rise
+// It looks back through all the readings, sorts to find each median, and fits the line in whole
+// numbers, from every pair of points and not from their mean.
+
+// The shortest run to the last reading that has four, covers the smoothing time and has no gap.
+fn trend_in(readings: [Reading], settings: Settings) -> Run? {
+  end = readings.size - 1
+  for start in reverse 0..end {
+    if readings[start + 1].time - readings[start].time > settings.max_gap { return none }
+    if end - start >= 3 and readings[end].time - readings[start].time >= settings.smoothing {
+      return Run { readings: copy readings[start..] }
+    }
+  }
+
+  none
+}
+
+fn model_rate(readings: [Reading], settings: Settings) -> F64? {
+  run = try trend_in(readings, settings)
+  medians = List.filled_by(run.readings.size - 2, i => Reading {
+    time: run.readings[i + 1].time,
+    temperature: Run { readings: copy run.readings[i..i + 3] }.levels()[1],
+  })
+
+  var products = i128(0), squares = i128(0)
+  for a in medians {
+    for b in medians {
+      micros = i128((b.time - a.time).micros())
+      products += micros * i128((b.temperature - a.temperature).units)
+      squares += micros * micros
+    }
+  }
+
+  // A thousandth of a degree each microsecond is 60,000 degrees a minute.
+  F64(products * 60_000) / F64(squares)
+}
+
+// Compares the two after every reading. They may differ only by the rounding of floats.
+fn expect_model_rates(readings: [Reading], settings: Settings) {
+  var detector = Detector(settings)
+  for i, reading in readings {
+    detector.add(reading)
+    found = detector.rate_of_rise()
+    if model_rate(readings[..i + 1], settings) is some(expected) {
+      expect found is some(rate) and (rate - expected).abs() <= 1e-9
+    } else {
+      expect found is none
+    }
+  }
+}
+
+test "the rate of rise agrees with the plain model" (seed: u64) {
+  (settings, readings) = uneven_roast(seed)
+  expect_model_rates(readings, settings)
+}
+
 // ## Lifelike curves
 
 // The true temperature in Celsius. The probe cools toward the beans while they warm, which makes it
@@ -194,7 +290,30 @@ test "a noisy roast's events are close to the truth" (seed: u64, pace: Pace, sca
   expect_true_events(events_in(lifelike_roast(seed, pace.step, scale), scale.settings()))
 }
 
-test "they're still close with one wild reading, wherever it is" {
+test "a noisy roast's rate agrees with the plain model, even after the dump" {
+  scale = each(Scale.all)
+  expect_model_rates(lifelike_roast(1, each(1s, 3s), scale), scale.settings())
+}
+
+// The model shares the method, so this asks whether the method is any good. The line is fitted to
+// the last 30 s, so it tells the rate of 15 s ago.
+test "a noisy roast's rate is close to the truth" (seed: u64, pace: Pace) {
+  var detector = Detector(Scale.celsius.settings()), errors = List<F64>()
+  for reading in lifelike_roast(seed, pace.step, :celsius) {
+    detector.add(reading)
+    if 80s <= reading.time <= 660s {
+      then = reading.time.float_seconds() - 15.0
+      truth = (true_celsius(then + 0.5) - true_celsius(then - 0.5)) * 60.0
+      rate = detector.rate_of_rise() else panic("there's no gap")
+      errors.push((rate - truth).abs())
+    }
+  }
+
+  expect errors.all(error => error <= 5.0)
+  expect errors.sum() / F64(errors.size) <= 1.5
+}
+
+test "the events are still close with one wild reading, wherever it is" {
   readings = lifelike_roast(1, 2s, :celsius)
   wild: Degrees = each(-9999, 80, 170, 9999)
   for index in 0..readings.size {

@@ -92,6 +92,40 @@ test "a gap and a missed charge are pointed out" with scenarios {
   })
 }
 
+test "the options that those notes suggest do help" with scenarios {
+  with_tool(() => {
+    expect run_command("{thresholds} --is-charged", input: recorded(ordinary_roast()[90..]))
+      == CommandResult { stdout: ordinary_events.join("") }
+
+    // Every wait in a log that was kept by hand is a gap, until the limit is raised.
+    by_hand = recorded(ordinary_roast(20s))
+    expect run_command(thresholds, input: by_hand).stdout == ""
+    expect run_command("{thresholds} --max-gap 20s", input: by_hand) == CommandResult {
+      stdout: [
+        "  1:20  turning point     93.3°  announced at 2:10\n",
+        "  4:30  end of drying    151.7°  announced at 4:50\n",
+        "  9:10  end of browning  198.3°  announced at 9:30\n",
+        " 10:50  dump             205.6°  announced at 11:30\n",
+      ].join(""),
+    }
+  })
+}
+
+const sample: [u8] = embed "../samples/roast.csv"
+
+test "the sample gives what README.md shows" with scenarios {
+  with_tool(() => {
+    expect run_command(thresholds, input: sample.utf8_lossy()) == CommandResult {
+      stdout: [
+        "  1:18  turning point     98.8°  announced at 1:48\n",
+        "  4:46  end of drying    150.2°  announced at 4:50\n",
+        "  9:02  end of browning  196.2°  announced at 9:06\n",
+        " 11:00  dump             209.2°  announced at 11:12\n",
+      ].join(""),
+    }
+  })
+}
+
 test "wrong options and missing files exit with 2" with scenarios {
   with_tool(() => {
     expect run_command("x {thresholds}")

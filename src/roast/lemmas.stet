@@ -70,8 +70,6 @@ internal proof fn charge_is_shown(
   require if charge is some(fall) { is_charge(fall, seen, settings) and fall.to.last.time <= now }
   claim every doubted: Duration {
     charge is none or is_charge_shown_without(doubted, seen, settings, now)
-  } by {
-    if charge is some(fall) { fall_is_shown(doubted, seen, settings, fall, now) }
   }
 }
 

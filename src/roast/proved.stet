@@ -1,6 +1,6 @@
 // Rules about more than one call. Nothing runs these functions, which are here to be proved.
 import ./evidence { Fall, is_charge, is_evidence, shows_fall, shows_rise }
-import ./roast { Detector, Reading, Settings }
+import ./roast { Degrees, Detector, Reading, Settings }
 import ./stretches { Stretch }
 
 // Stop a roast anywhere, and its events are exactly those that the whole roast had announced by
@@ -85,5 +85,50 @@ spec fn has_nothing_out_of_turn(seen: [Reading], settings: Settings, roast: Land
         not (is_early_charge or is_early_turn or is_early_dump)
       }
     }
+  }
+}
+
+// That would say nothing if no roast could meet its conditions, so here's one that does.
+pub proof fn some_roast_is_ordinary() {
+  spec settings = Settings { dry_end: 150, browning_end: 196 }
+  spec drum = level(0s, 200)
+  spec bottom = level(10s, 90)
+  spec risen = level(20s, 100)
+  spec dry = level(30s, 150)
+  spec brown = level(40s, 200)
+  spec dumped = level(50s, 100)
+  spec seen = [
+    drum.first,
+    drum.last,
+    bottom.first,
+    bottom.last,
+    risen.first,
+    risen.last,
+    dry.first,
+    dry.last,
+    brown.first,
+    brown.last,
+    dumped.first,
+    dumped.last,
+  ]
+  spec roast = Landmarks {
+    charge: Fall { from: drum, to: bottom },
+    bottom,
+    risen,
+    dry,
+    brown,
+    dump: Fall { from: brown, to: dumped },
+  }
+
+  claim has_shape(seen, settings, roast), has_nothing_out_of_turn(seen, settings, roast)
+}
+
+// Two equal readings, five seconds apart.
+spec fn level(time: Duration, temperature: Degrees) -> Stretch {
+  Stretch {
+    first: Reading { time, temperature },
+    last: Reading { time: time + 5s, temperature },
+    low: temperature,
+    high: temperature,
   }
 }

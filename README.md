@@ -63,21 +63,23 @@ Evidence is always a *stretch*: the latest readings, at least two of them, over 
 ## What's proved and what's tested
 
 Proved of the library, for any readings and settings:
-- An announced event is never changed or removed. Wherever you stop a roast, its events are exactly those that the whole roast had announced by then.
-- Each event comes at most once and in order. The turning point is first, and browning never ends unless drying has.
-- No event is dated before the one that it follows, and each is dated before its own announcement.
-- Each event, and the beans going in, rests on stretches from its own phase that last the hold and have no gap, and every reading in them agrees. So a burst of noise that's shorter than the hold, or that lies on both sides of a gap, is never a whole stretch.
-- No stretch between the beans going in and the announcement of the turning point was lower than the turning point.
-- No one reading can cause an event. Leave out any reading that you like, and the others still show the sharp fall of the beans going in, the rise after the turning point, the threshold being reached, or the sharp fall of the dump.
-- Those readings come from the right part of the roast. The bottom of the turning point is no earlier than the fall of the beans going in, unless you said that they were in already, and the fall of the dump begins no earlier than any other event.
-- Nothing is missed or late. Wherever the readings hold the stretches that the table asks for, the next event is announced by the end of the last of them. Which stretches count is in NOTES.md: a threshold waits for the event before it, and a dump's fall is measured from the event before it.
-- A roast gets all four events if its readings fall sharply, turn, pass both thresholds and fall sharply again, and do none of those out of turn.
+- **Events are final.** An announced event is never changed or removed. Wherever you stop a roast, its events are exactly those that the whole roast had announced by then.
+- **They're in order.** Each comes at most once. The turning point is first, and browning never ends unless drying has. No event is dated before the one that it follows, and each is dated before its own announcement.
+- **They rest on evidence.** Each event, and the beans going in, has the stretches that the table asks for, from its own phase. Those last the hold and have no gap, so a shorter burst of noise is never a whole stretch. No stretch from the beans going in to the turning point's announcement was lower than the turning point.
+- **No one reading can cause an event.** Leave out any reading that you like, and the others still show the sharp fall of the beans going in, the rise after the turning point, the threshold being reached, or the sharp fall of the dump. The bottom that they show is no earlier than the beans' fall, unless you said that they were in already, and the dump's fall begins no earlier than the date of any other event.
+- **The detector never stays silent.** Once a phase has the stretches that the table asks for, the reading that completes them ends that phase. For a threshold, that reading has to come after the one that announced the event before. A fall has to start from a stretch that ends no earlier than that one.
+- **An ordinary roast gets all four events,** if its stretches fall sharply, turn, pass both thresholds and fall sharply again, and do none of those out of turn.
 - A reading is refused exactly when it isn't later than the last, and then nothing changes.
-- There's a rate of rise exactly when the latest readings number at least four and cover the smoothing time with no gap.
+- There's a rate of rise exactly when four or more of the latest readings cover the smoothing time with no gap.
 - Adding a reading and asking for the rate of rise never panic.
 
+The proofs stop at the readings. They don't say that a sharp fall really was the beans going in or being dumped, or that noise leaves any clean stretch.
+
 Only tested:
-- The events' exact times and temperatures, and that the settings suit a roast. They're compared with a plain model, and with made-up noisy roasts, where each has to be within 15 s of the truth. No recording from a real roaster has been tried.
-- How an event that happens in a gap is dated.
+- The events' exact times, and the exact temperatures of the thresholds and the dump. Each is proved to be dated within a stretch that confirms it, but not which stretch if several do, or where in it for the turning point. They're compared with a plain model on drawn readings, with ties and gaps.
+- That the default settings suit a roast. On made-up noisy roasts, each event has to be within 15 s of the truth. No recording from a real roaster has been tried.
 - The value of the rate of rise. It's compared with a plain model after every reading, at uneven times and across gaps, and with the true rate of the made-up roasts.
+- That the detector's memory doesn't grow with the roast.
 - All of the command.
+
+Checked at run time: that settings are valid, when they're made.

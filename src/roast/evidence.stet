@@ -66,23 +66,6 @@ internal spec fn are_confirmed(
   }
 }
 
-// No stretch from the beans going in to the announcement of the turning point was lower than it.
-internal spec fn is_turn_lowest(
-  events: [Event],
-  seen: [Reading],
-  settings: Settings,
-  charge: Fall?,
-) -> Bool {
-  every stretch: Stretch {
-    if events.first() is some(turn)
-        and is_evidence(stretch, seen, settings)
-        and are_beans_in_by(stretch.last.time, settings, charge)
-        and stretch.last.time <= turn.announced {
-      turn.temperature <= stretch.high
-    }
-  }
-}
-
 internal spec fn confirms(
   earlier: Stretch,
   now: Stretch,
@@ -99,5 +82,22 @@ internal spec fn confirms(
     :dump => shows_fall(earlier, now, settings.dump_fall, settings.drift)
       and event.time == earlier.last.time
       and event.temperature == earlier.low
+  }
+}
+
+// No stretch from the beans going in to the announcement of the turning point was lower than it.
+internal spec fn is_turn_lowest(
+  events: [Event],
+  seen: [Reading],
+  settings: Settings,
+  charge: Fall?,
+) -> Bool {
+  every stretch: Stretch {
+    if events.first() is some(turn)
+        and is_evidence(stretch, seen, settings)
+        and are_beans_in_by(stretch.last.time, settings, charge)
+        and stretch.last.time <= turn.announced {
+      turn.temperature <= stretch.high
+    }
   }
 }

@@ -126,6 +126,24 @@ test "uneven times don't bend the rate" {
   expect has_rate(readings, 12.0)
 }
 
+// Both of these roasts gain about 12° a minute.
+test "an extra entry in a log that's kept by hand doesn't stall the rate" {
+  readings = [(360s, 166), (390s, 172), (420s, 178), (421s, 178), (450s, 184)].map(
+    ((time, degrees)) => Reading { time, temperature: Degrees(degrees) }
+  )
+  detector = detector_after(readings, Settings { ..usual, max_gap: 1m })
+  expect detector.rate_of_rise() is some(rate) and (rate - 12.0).abs() <= 0.5
+}
+
+test "two quick readings between long waits don't make the rate soar" {
+  readings = curve([(0, 160), (60, 172)]) + [
+    Reading { time: 75s, temperature: 175 },
+    Reading { time: 75.1s, temperature: 175.25 },
+    Reading { time: 90.1s, temperature: 178 },
+  ]
+  expect has_rate(readings, 12.0, tolerance: 0.5)
+}
+
 test "the rate forgets what's older than the smoothing time" {
   expect has_rate(curve([(0, 100), (60, 130), (90, 133)]), 6.0)
   expect has_rate(curve([(0, 100), (60, 130), (75, 131)]), 17.0, tolerance: 0.01)

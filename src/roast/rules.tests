@@ -241,6 +241,27 @@ test "the rate of rise agrees with the plain model" (seed: u64) {
   expect_model_rates(readings, settings)
 }
 
+// ## Smoothing
+// This asks what smoothing is for, and knows nothing of the method.
+
+// If n readings are each off by e at most, a line through them that's as long as the smoothing time
+// is off by no more than e * sqrt(2n) over that time. For 32 readings and an eighth of a degree,
+// that's one degree.
+test "small errors make a small error in the rate, however the readings are spaced" (seed: u64) {
+  var rng = random.new(seed), time = 0s
+  smoothing = rng.between(1, 60) * 1s
+  truth = rng.between(-30, 30)
+  var detector = Detector(Settings { dry_end: 150, browning_end: 196, smoothing, max_gap: 1m })
+  for _ in 0..32 {
+    time += rng.between(1, 60) * (rng.choice([1ms, 100ms, 1s]) else panic("there are three"))
+    exact = Degrees.units(truth * time.ms() / 60)
+    detector.add(Reading { time, temperature: exact + Degrees.units(rng.between(-124, 124)) })
+    if detector.rate_of_rise() is some(rate) {
+      expect (rate - F64(truth)).abs() * smoothing.float_seconds() / 60.0 <= 1.0
+    }
+  }
+}
+
 // ## Lifelike curves
 
 // The true temperature in Celsius. The probe cools toward the beans while they warm, which makes it

@@ -23,7 +23,7 @@
 - A threshold that's passed in a gap is dated just after the gap, and a dump just before it. A dump in a gap so long that slow cooling explains the fall is missed.
 - Noise that gets into every stretch holds events back for as long as it lasts.
 - A detector follows one batch. After the dump it announces nothing, but still gives the rate of rise.
-- There's no rate of rise until there are four readings that cover the smoothing time, at first and after a gap.
+- There's no rate of rise until the readings cover the smoothing time with one to spare at each end, at first and after a gap.
 - Times are trusted. After one that's far in the future, the readings that follow are refused.
 - The threshold for drying has to be below the one for browning.
 - The command rounds temperatures to a thousandth of a degree, ignores other columns, and skips blank lines and rows with an empty temperature.

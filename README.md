@@ -56,7 +56,7 @@ Evidence is always a *stretch*: the latest readings, at least two of them, over 
 | Dump | a sharp fall of 8°, after the turning point | the end of the last stretch before the fall |
 
 - **A sharp fall** is what's lost beyond 15° a minute, so a roast that stalls or cools slowly isn't taken for a dump.
-- **The rate of rise** is the slope of a least-squares line through the last 30 s, after each reading is replaced by the median of itself and its neighbors. Events don't wait for it.
+- **The rate of rise** is the slope of a least-squares line through 30 s of readings, each replaced by the median of itself and its neighbors. So the line ends one reading before the newest. Events don't wait for it.
 - **A gap** is more than 15 s with no reading. Nothing is filled in. The stretch and the rate start afresh, and the phase is kept. For a log that was kept by hand, raise `--max-gap`.
 - **If the recording starts as the beans go in, or later,** pass `--is-charged` in case too little of the fall is in it.
 
@@ -70,7 +70,7 @@ Proved of the library, for any readings and settings:
 - **The detector never stays silent.** Once a phase has the stretches that the table asks for, the reading that completes them ends that phase. For a threshold, that reading has to come after the one that announced the event before. A fall has to start from a stretch that ends no earlier than that one.
 - **An ordinary roast gets all four events,** if its stretches fall sharply, turn, pass both thresholds and fall sharply again, and do none of those out of turn.
 - A reading is refused exactly when it isn't later than the last, and then nothing changes.
-- There's a rate of rise exactly when four or more of the latest readings cover the smoothing time with no gap.
+- There's a rate of rise exactly when the latest readings have no gap, and cover the smoothing time with one to spare at each end.
 - Adding a reading and asking for the rate of rise never panic.
 
 The proofs stop at the readings. They don't say that a sharp fall really was the beans going in or being dumped, or that noise leaves any clean stretch.
@@ -78,7 +78,7 @@ The proofs stop at the readings. They don't say that a sharp fall really was the
 Only tested:
 - The events' exact times, and the exact temperatures of the thresholds and the dump. Each is proved to be dated within a stretch that confirms it, but not which stretch if several do, or where in it for the turning point. They're compared with a plain model on drawn readings, with ties and gaps.
 - That the default settings suit a roast. On made-up noisy roasts, each event has to be within 15 s of the truth. No recording from a real roaster has been tried.
-- The value of the rate of rise. It's compared with a plain model after every reading, at uneven times and across gaps, and with the true rate of the made-up roasts.
+- The value of the rate of rise. It's compared with a plain model after every reading, at uneven times and across gaps, and with the true rate of the made-up roasts and of steady climbs, however their readings are spaced.
 - That the detector's memory doesn't grow with the roast.
 - All of the command.
 

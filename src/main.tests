@@ -36,7 +36,8 @@ test "--curve prints each reading with its rate of rise and phase" with scenario
     expect lines.size == 1 + ordinary_roast().size
     expect lines[0] == "time,temperature,rate_of_rise,phase"
     expect lines[1] == "-30,200,,preheating"
-    expect lines[31] == "0,200,0.0,preheating"
+    expect lines[32] == "1,196.5,,preheating"
+    expect lines[33] == "2,193,-1.3,preheating"
     expect lines[231] == "200,130,20.0,drying"
     expect lines[444] == "413,175.5,10.0,browning"
     expect lines[735] == "704,130,-84.0,cooling"

@@ -24,14 +24,14 @@ internal proof fn window_is_evidence(
   now: Stretch,
 ) {
   require is_in_order(seen), window.follows(seen, settings.max_gap), window.is_full()
-  require window.span == settings.hold, Stretch.of(window.readings()) == now
+  require window.margin == 0, window.span == settings.hold, Stretch.of(window.readings()) == now
   claim is_evidence(now, seen, settings)
 }
 
 // The window has the shortest stretch that ends with the newest reading, if there's any.
 internal proof fn window_is_shortest(window: Window, seen: [Reading], settings: Settings) {
   require is_in_order(seen), window.follows(seen, settings.max_gap), not seen.is_empty()
-  require window.count == 2, window.span == settings.hold
+  require window.margin == 0, window.span == settings.hold
   claim every stretch: Stretch {
     if is_evidence(stretch, seen, settings) and stretch.last.time >= seen[seen.size - 1].time {
       window.is_full() and Stretch.of(window.readings()) is some(now) and stretch.covers(now)

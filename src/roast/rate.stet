@@ -2,13 +2,15 @@
 import ./readings { Degrees, Reading, has_no_gap }
 import ./settings { Settings }
 
-// The first and last readings only help to judge their neighbors, and a line needs two points.
-internal const fewest_readings = 4
+// The first and last readings only help to judge their neighbors, and aren't on the line. So they
+// don't count toward the smoothing time, or the line could be as short as two readings are close.
+internal const margin = 1
 
-// From `start` on there are four readings or more, which cover the smoothing time with no gap.
+// From `start` on there's no gap, and the readings between the first and the last cover the
+// smoothing time.
 internal spec fn can_start_at(start: Int, seen: [Reading], settings: Settings) -> Bool {
   0 <= start <= seen.size - 4
-    and seen[seen.size - 1].time - seen[start].time >= settings.smoothing
+    and seen[seen.size - 2].time - seen[start + 1].time >= settings.smoothing
     and has_no_gap(seen, seen[start].time, seen[seen.size - 1].time, settings.max_gap)
 }
 
@@ -16,7 +18,7 @@ internal spec fn can_start_at(start: Int, seen: [Reading], settings: Settings) -
 // times have to increase. One spike would tilt that line for as long as it's among them, so each
 // temperature is first replaced by the median of itself and its two neighbors.
 internal fn degrees_per_minute(readings: [Reading]) -> F64 {
-  require readings.size >= fewest_readings
+  require readings.size >= 4  // A line needs two points.
 
   // Times are measured from a nearby origin, so that large timestamps lose no precision.
   origin = readings[1].time

@@ -6,16 +6,16 @@ pub type Degrees = Decimal(3)
 // `time` is measured from any moment that the caller likes, and may be negative.
 pub data Reading { time: Duration, temperature: Degrees }
 
-// The fewest of the latest readings that number at least `count` and last at least `span`.
-// They're the ones in `kept` from `start` on.
+// The fewest of the latest readings that last at least `span`, not counting `margin` of them at
+// each end. They're the ones in `kept` from `start` on.
 internal type Window {
-  pub readonly count: Size,
   pub readonly span: Duration,
+  pub readonly margin: Size,
   kept: List<Reading> = [],
   start: Size = 0,
 } where start <= kept.size
 
-internal fn Window.new(count: Size, span: Duration) -> Window { Window { count, span } }
+internal fn Window.new(span: Duration, margin: Size) -> Window { Window { span, margin } }
 
 internal fn Window.readings(self) -> [Reading] { @kept[@start..] }
 
@@ -24,7 +24,7 @@ internal fn Window.push(edit self, reading: Reading) {
   claim is_suffix(@readings(), (old self).readings() + [reading])
   claim @is_enough(@readings()) or @readings() == (old self).readings() + [reading]
   claim @readings().is_empty() or not @is_enough(@readings()[1..])
-  claim @count == old @count and @span == old @span
+  claim @span == old @span and @margin == old @margin
 
   @kept.push(reading)
   while @start < @kept.size and @is_enough(@kept[@start + 1..]) { @start += 1 }
@@ -33,13 +33,13 @@ internal fn Window.push(edit self, reading: Reading) {
   if @start > @kept.size / 2 { @kept.remove_range(0, replace(edit @start, 0)) }
 }
 
-internal fn Window.clear(edit self) { self = Window.new(@count, @span) }
+internal fn Window.clear(edit self) { self = Window.new(@span, @margin) }
 
 internal fn Window.is_full(self) -> Bool { @is_enough(@readings()) }
 
 fn Window.is_enough(self, readings: [Reading]) -> Bool {
-  [first, .., last] = readings else return false
-  readings.size >= @count and last.time - first.time >= @span
+  last = readings.size - 1 - @margin
+  @margin < last and readings[last].time - readings[@margin].time >= @span
 }
 
 // It has the latest of the readings that were seen, with no gap among them. It has no more than it

@@ -82,9 +82,9 @@ pub type Detector {
   claim every reading in @seen { @latest is some(latest) and reading.time <= latest }
   claim @latest == @seen.last()?.time, is_in_order(@seen), @tracker.follows(@seen, @settings)
   claim @tracker.has_best_mark(@seen, @settings, @events)
-  claim @evidence.count == 2, @evidence.span == @settings.hold
+  claim @evidence.margin == 0, @evidence.span == @settings.hold
   claim @evidence.follows(@seen, @settings.max_gap)
-  claim @trend.count == rate.fewest_readings, @trend.span == @settings.smoothing
+  claim @trend.margin == rate.margin, @trend.span == @settings.smoothing
   claim @trend.follows(@seen, @settings.max_gap)
 
   // The next event is dated from the mark or from the newest stretch, so neither may reach back.
@@ -102,8 +102,8 @@ pub fn Detector.new(settings: Settings) -> Detector {
 
   Detector {
     settings,
-    evidence: Window.new(2, settings.hold),
-    trend: Window.new(rate.fewest_readings, settings.smoothing),
+    evidence: Window.new(settings.hold, margin: 0),
+    trend: Window.new(settings.smoothing, rate.margin),
     tracker: Tracker.new(settings),
   }
 }
@@ -175,7 +175,7 @@ pub fn Detector.gap_before(self, time: Duration) -> Duration? {
 }
 
 // The smoothed rate of rise, in degrees a minute. It's none at first and after a gap, until the
-// readings cover the smoothing time.
+// readings cover the smoothing time with one to spare at each end.
 pub fn Detector.rate_of_rise(self) -> F64? {
   claim never panics
   claim (result is not none)

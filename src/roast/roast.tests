@@ -145,18 +145,18 @@ test "two quick readings between long waits don't make the rate soar" {
 }
 
 test "the rate forgets what's older than the smoothing time" {
-  expect has_rate(curve([(0, 100), (60, 130), (90, 133)]), 6.0)
-  expect has_rate(curve([(0, 100), (60, 130), (75, 131)]), 17.0, tolerance: 0.01)
+  expect has_rate(curve([(0, 100), (60, 130), (90, 133), (91, 133)]), 6.0)
+  expect has_rate(curve([(0, 100), (60, 130), (75, 131), (76, 131)]), 17.0, tolerance: 0.01)
 }
 
 test "a probe that reads whole degrees still gives a smooth rate" {
   readings = curve([(0, 100), (120, 120)])
     .map(reading => Reading { ..reading, temperature: Degrees(reading.temperature.to_int(:down)) })
-  expect has_rate(readings[..each(31..readings.size)], 10.0, tolerance: 1.0)
+  expect has_rate(readings[..each(33..readings.size)], 10.0, tolerance: 1.0)
 }
 
 test "one wild reading barely moves the rate" {
-  readings = curve([(0, 100), (30, 106)])
+  readings = curve([(0, 100), (35, 107)])
   expect has_rate(
     with_noise_at(readings, each(0..readings.size), each(-9999, 9999)),
     12.0,
@@ -170,7 +170,7 @@ test "there's no rate until the readings cover the smoothing time, at first or a
   for reading in readings {
     detector.add(reading)
     expect (detector.rate_of_rise() is not none)
-      == (30s <= reading.time <= 40s or reading.time >= 90s)
+      == (32s <= reading.time <= 40s or reading.time >= 92s)
   }
 }
 

@@ -189,12 +189,13 @@ test "the wild curves have roasts with all four events, and with early dumps" {
 // It looks back through all the readings, sorts to find each median, and fits the line in whole
 // numbers, from every pair of points and not from their mean.
 
-// The shortest run to the last reading that has four, covers the smoothing time and has no gap.
+// The shortest run to the last reading that has no gap, and covers the smoothing time without its
+// two ends.
 fn trend_in(readings: [Reading], settings: Settings) -> Run? {
   end = readings.size - 1
   for start in reverse 0..end {
     if readings[start + 1].time - readings[start].time > settings.max_gap { return none }
-    if end - start >= 3 and readings[end].time - readings[start].time >= settings.smoothing {
+    if readings[end - 1].time - readings[start + 1].time >= settings.smoothing {
       return Run { readings: copy readings[start..] }
     }
   }
@@ -317,13 +318,13 @@ test "a noisy roast's rate agrees with the plain model, even after the dump" {
 }
 
 // The model shares the method, so this asks whether the method is any good. The line is fitted to
-// the last 30 s, so it tells the rate of 15 s ago.
+// the 30 s up to the reading before, so it tells the rate of 15 s before that.
 test "a noisy roast's rate is close to the truth" (seed: u64, pace: Pace) {
   var detector = Detector(Scale.celsius.settings()), errors = List<F64>()
   for reading in lifelike_roast(seed, pace.step, :celsius) {
     detector.add(reading)
     if 80s <= reading.time <= 660s {
-      then = reading.time.float_seconds() - 15.0
+      then = (reading.time - pace.step).float_seconds() - 15.0
       truth = (true_celsius(then + 0.5) - true_celsius(then - 0.5)) * 60.0
       rate = detector.rate_of_rise() else panic("there's no gap")
       errors.push((rate - truth).abs())

@@ -22,6 +22,27 @@ test "blank lines and empty temperatures aren't readings" {
   expect readings_in("time,temperature\n\n1,\n2,90\n") == [Reading { time: 2s, temperature: 90 }]
 }
 
+test "a row with no temperature is skipped, whatever else is in it" {
+  row = each(",,", ",,first crack", "average,,", "  ")
+  expect readings_in("time,temperature,note\n{row}\n2,90,\n")
+    == [Reading { time: 2s, temperature: 90 }]
+}
+
+test "other columns are ignored, whatever is in them" {
+  text = each(
+    "time,temperature,note,note\n2,90,a,b\n",
+    "time,temperature,note\n2,90,damper open 2\"\n",
+    "time, temperature, note\n2, 90, \"gas down, fan up\"\n",
+  )
+  expect readings_in(text) == [Reading { time: 2s, temperature: 90 }]
+}
+
+test "a note needn't be in UTF-8" {
+  var parser = Parser.new()
+  expect parser.add_line("time,temperature,unit") is none
+  expect parser.add_line(concat(["2,90,", [0xb0], "C"])) == Reading { time: 2s, temperature: 90 }
+}
+
 test complaint {
   "time,temperature\n"          => ""
   ""                            => "expected a header with the columns time and temperature"

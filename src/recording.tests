@@ -1,6 +1,8 @@
-fn readings_in(text: Str) -> List<Reading> {
+import random
+
+fn readings_in(recording: [u8]) -> List<Reading> {
   var parser = Parser.new(), readings = List<Reading>()
-  for line in text.lines() {
+  for line in recording.split('\n') {
     if parser.add_line(line) is some(reading) { readings.push(reading) }
   }
 
@@ -38,9 +40,51 @@ test "other columns are ignored, whatever is in them" {
 }
 
 test "a note needn't be in UTF-8" {
-  var parser = Parser.new()
-  expect parser.add_line("time,temperature,unit") is none
-  expect parser.add_line(concat(["2,90,", [0xb0], "C"])) == Reading { time: 2s, temperature: 90 }
+  expect readings_in(concat(["time,temperature,unit\n2,90,", [0xb0], "C\n"]))
+    == [Reading { time: 2s, temperature: 90 }]
+}
+
+// Writes a cell as a program would, in quotes, or as a person would, where that has one meaning.
+fn note_cell(edit rng: random.Rng) -> List<u8> {
+  alphabet = concat(["a1 ,\"\n", [0xb0]])
+  note = List.filled_by(rng.below(4), _ => alphabet[rng.below(alphabet.size)])
+  needs_quotes = note.has(',') or note.has('\n') or note.trim().starts_with("\"")
+  if needs_quotes or rng.chance(0.3) {
+    concat(["\"", note.replace("\"", "\"\""), "\""])
+  } else {
+    note
+  }
+}
+
+// Writes a row with these two cells among notes. The columns are numbered in `order`.
+fn row_among_notes(edit rng: random.Rng, order: [Int], time: [u8], temperature: [u8]) -> List<u8> {
+  cells = order.map(column => match column {
+    0 => copy time
+    1 => copy temperature
+    else => note_cell(edit rng)
+  })
+
+  concat([cells.join(if rng.chance(0.5) { "," } else { ", " }), "\n"])
+}
+
+test "a recording gives just its readings, whatever is written around them" (seed: u64) {
+  var rng = random.new(seed), order = List.filled_by(rng.between(2, 5), i => i)
+  rng.shuffle(edit order)
+  readings = List.filled_by(5, i => Reading { time: i * 1s, temperature: Degrees(rng.below(250)) })
+
+  var recording = row_among_notes(edit rng, order, "time", "temperature")
+  for reading in readings {
+    if rng.chance(0.2) { recording.extend("{" ".repeat(rng.below(3))}\n") }
+    if rng.chance(0.2) {
+      remark = note_cell(edit rng)
+      recording.extend(row_among_notes(edit rng, order, remark, ""))
+    }
+
+    time = "{reading.time.seconds()}"
+    recording.extend(row_among_notes(edit rng, order, time, "{reading.temperature}"))
+  }
+
+  expect readings_in(recording) == readings
 }
 
 test complaint {

@@ -27,5 +27,6 @@
 - Times are trusted. After one that's far in the future, the readings that follow are refused.
 - The threshold for drying has to be below the one for browning.
 - The command rounds temperatures to a thousandth of a degree, ignores other columns, and skips blank lines and rows with an empty temperature.
+- A row needs as many cells as the header, and only one column may be called `time` or `temperature`. A cell that begins with a quote runs to its closing quote, even on a later line.
 - The command stops at the first bad line, and the events that it has printed stand.
 - The command notes each gap on standard error, and says there if it found no turning point. Neither changes the exit code.

@@ -3,7 +3,7 @@ import csv
 import ./roast/roast { Degrees, Reading }
 
 // Floats are read, and then rounded, since loggers write values such as 150.20000000000002.
-data Row { time: F64, temperature: F64? }
+data Row { time: F64, temperature: F64 }
 
 Row is csv.Csv
 
@@ -12,14 +12,26 @@ pub data BadLine { message: Text }
 
 pub unique type Parser { rows: csv.LineReader }
 
-pub fn Parser.new() -> Parser { Parser { rows: csv.named_line_reader(',') } }
+// Other columns hold what people typed, and mustn't stop a replay. A row still needs as many cells
+// as the header, since otherwise there's no telling which is the temperature.
+pub fn Parser.new() -> Parser {
+  options = csv.Options {
+    leniency: csv.Leniency { quotes: :allow_stray, trim_around_quotes: true },
+    header_rules: csv.HeaderRules { duplicate_names: :first },
+  }
+
+  Parser { rows: csv.named_line_reader_with(options) }
+}
 
 // Returns none for the header, a blank line, or a row whose temperature was left empty.
 pub fn Parser.add_line(edit self, line: [u8]) -> Reading? {
-  match @rows.add_line(line) {
+  match @rows.add_line(line.trim().utf8_lossy()) {
     :need_input => none
     :invalid(reason) => fail BadLine { message: "{reason.message()}" }
     :row => {
+      @column("time")
+      if @rows.row[@column("temperature")].is_blank() { return none }
+
       row = @rows.decode<Row>(csv.RecordOptions { trim_cells: true }) catch e {
         fail BadLine { message: "{e.column}: {e.message}" }
       }
@@ -37,9 +49,20 @@ pub fn Parser.end(edit self) {
   }
 }
 
-fn Row.reading(self) -> Reading? {
+// Returns the position of a column, and fails unless the header has exactly one with this name.
+fn Parser.column(self, wanted: Str) -> ignorable Size {
+  index = @rows.names.find_where(name => name.trim() == wanted)
+    else fail BadLine { message: "{wanted}: there's no column with this name" }
+  if @rows.names[index + 1..].any(name => name.trim() == wanted) {
+    fail BadLine { message: "{wanted}: two columns have this name" }
+  }
+
+  index
+}
+
+fn Row.reading(self) -> Reading {
   time = Duration.from_float_seconds(@time) else fail BadLine { message: "time: is out of range" }
-  temperature = Degrees.from_float(try @temperature, :half_even)
+  temperature = Degrees.from_float(@temperature, :half_even)
     else fail BadLine { message: "temperature: is out of range" }
   Reading { time, temperature }
 }

@@ -87,6 +87,15 @@ test "a recording gives just its readings, whatever is written around them" (see
   expect readings_in(recording) == readings
 }
 
+test "a time or a temperature that could be read in two ways is refused" {
+  name = each("time", "temperature")
+  expect complaint("time,temperature,{each("", " ")}{name}\n1,90,200\n")
+    == "{name}: two columns have this name"
+  expect complaint("time,temperature,air\n1,200\n")
+    == "a row has a different number of cells than the header"
+  expect complaint("time,temperature\n1,\"9\"0\n") == "temperature: must be a number"
+}
+
 test complaint {
   "time,temperature\n"          => ""
   ""                            => "expected a header with the columns time and temperature"

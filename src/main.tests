@@ -78,6 +78,14 @@ test "a bad line stops the replay, and the events before it stand" with scenario
   })
 }
 
+test "a quote that's never closed is reported where it opened" with scenarios {
+  with_tool(() => {
+    input = "time,temperature,note\n1,90,\"gas down\n2,91,\n3,92,\n"
+    expect run_command(thresholds, input: input)
+      == CommandResult { exit_code: 1, stderr: "roast: line 2: a quote isn't closed\n" }
+  })
+}
+
 test "a gap and a missed charge are pointed out" with scenarios {
   with_tool(() => {
     expect run_command(thresholds, input: recorded(with_gap(ordinary_roast(), 300s, 330s)))

@@ -32,18 +32,18 @@ fn feed(edit detector: Detector, reading: Reading, shows_curve: Bool) {
 
 fn main() -> u8 {
   options = cli.read<Options>("roast") catch e { return cli.report(e) }
-  var detector = Detector(options.settings), parser = recording.Parser.new(), line_number = 0
+  var detector = Detector(options.settings), parser = recording.Parser.new()
   {
     io.reader_or_stdin(options.file?.path()).each_line(line => {
-      line_number += 1
       if parser.add_line(line) is some(reading) { feed(edit detector, reading, options.curve) }
     })
 
     parser.end()
   } catch e {
+    line_number = parser.line_number()
     return match e {
       recording.BadLine(bad) =>
-        io.report(1, "roast: line {max(line_number, 1)}: {system.unquoted_line(bad.message)}")
+        io.report(1, "roast: line {line_number}: {system.unquoted_line(bad.message)}")
       roast.OutOfOrder(late) => io.report(1, "roast: line {line_number}: {late}")
       io.Error(reason) => io.report(2, "roast: {reason}")
     }

@@ -86,6 +86,14 @@ test "a quote that's never closed is reported where it opened" with scenarios {
   })
 }
 
+test "blank lines and the lines of a long note are counted" with scenarios {
+  with_tool(() => {
+    start = "\ntime,temperature,note\n1,90,\"gas\ndown\"\n  \n"
+    row = each("1,91,", "2,hot,", "2,91", "2,91,\"gas\n3,92,\"fan\"")
+    expect run_command(thresholds, input: "{start}{row}\n").stderr.starts_with("roast: line 6: ")
+  })
+}
+
 test "a gap and a missed charge are pointed out" with scenarios {
   with_tool(() => {
     expect run_command(thresholds, input: recorded(with_gap(ordinary_roast(), 300s, 330s)))

@@ -49,6 +49,9 @@ pub fn Parser.end(edit self) {
   }
 }
 
+// The line on which the latest row began, which for one with a line break in quotes isn't its last.
+pub fn Parser.line_number(self) -> Int { max(@rows.line, 1) }
+
 // Returns the position of a column, and fails unless the header has exactly one with this name.
 fn Parser.column(self, wanted: Str) -> ignorable Size {
   index = @rows.names.find_where(name => name.trim() == wanted)

@@ -20,7 +20,8 @@
 - The fall of a dump is measured from the stretch that confirmed the last event, or a later one. A dump comes first if a threshold is due with the same reading.
 - An event's temperature is a level that its whole stretch reached: the highest reading for the turning point, and the lowest for the others.
 - If several stretches are equally low, the first is the turning point.
-- A threshold that's passed in a gap is dated just after the gap, and a dump just before it. A dump in a gap so long that slow cooling explains the fall is missed.
+- A threshold that's passed in a gap is dated just after the gap, or missed if the readings are below it again by then. A turning point in a gap is dated at the lower side.
+- A dump in a gap is dated just before it. If slow cooling explains what was lost in the gap, the dump is dated just after it, or missed if the fall is over.
 - Noise that gets into every stretch holds events back for as long as it lasts.
 - A detector follows one batch. After the dump it announces nothing, but still gives the rate of rise.
 - There's no rate of rise until the readings cover the smoothing time with one to spare at each end, at first and after a gap.

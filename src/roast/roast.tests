@@ -181,6 +181,15 @@ test "a threshold that's passed in a gap is dated just after it, and a dump just
   expect events.map(event => event.time) == [79.5s, 280s, 536s, 630s]
 }
 
+test "a dump in a long gap is dated after it if the fall goes on, and is otherwise missed" {
+  events = events_in(with_gap(ordinary_roast(), 560s, 650s))
+  expect events.map(event => event.time) == [79.5s, 260s, 536s, 653s]
+
+  readings = curve([(0, 200), (60, 90), (400, 180), (460, 130), (720, 130)])
+  expect kinds_in(readings) == [:turning_point, :dry_end, :dump]
+  expect kinds_in(with_gap(readings, 390s, 690s)) == [:turning_point, :dry_end]
+}
+
 test "slow cooling in a long gap isn't a dump" {
   readings = with_gap(curve([(0, 200), (60, 90), (400, 180), (700, 130)]), 400s, 690s)
   expect kinds_in(readings) == [:turning_point, :dry_end]

@@ -2,13 +2,16 @@
 
 ## Open questions
 - **What if the beans are dumped before a threshold is reached?** The dump is announced, and the thresholds that were missed never are. So "in order" allows a skipped event.
-- **What if the beans are dumped before the turning point?** That looks just like the fall after the beans go in, so no dump is announced.
-- **How do we know that the beans went in?** The spec has no such event. The detector waits for a deep, sharp fall, unless it's told that they're already in. A sharp fall as deep as that while the empty drum preheats would be taken for it, and so would the dump in a recording that missed the beans going in.
+- **What if the beans are dumped before the turning point?** That looks just like the fall after the beans go in, so no dump is announced. If the empty drum then heats up again, it gets a turning point and both thresholds. Should a turn that's too late or too cold be refused?
+- **How do we know that the beans went in?** The spec has no such event. The detector waits for a deep, sharp fall, unless it's told that they're already in. A sharp fall as deep as that while the empty drum preheats is taken for it: open the door so that 210° falls to 170° in 30 s, and all four events are wrong, with the beans going in announced as the dump. So is the dump in a recording that missed the beans going in. Should the caller be able to say when they go in? Today it can only start a new detector then.
+- **What if a recording starts after the turning point?** Told that the beans are in, the detector announces a false turning point at the start, and then any threshold that's already passed. The later events are right. Should it skip what it didn't see? Then the turning point wouldn't always be first.
+- **What if a failed probe keeps sending a number, such as -1?** Once that lasts the hold (four readings a second apart, or two that are 3 s apart), it's a dump, for good. While the drum preheats, it makes all four events wrong. Should there be a range of believable temperatures? Today the caller has to leave such readings out.
+- **Should one wrong time end a roast?** Times are trusted. After one that's far in the future, the library refuses the readings that follow, and the command stops. The command also stops at a repeated time. It could skip such a row with a note, and the library could wait for a second reading to confirm a jump.
 
 ## Rules that must always hold
 1. An event that I've been told about is never changed or taken back.
 2. Replaying the start of a roast gives exactly the events that the whole roast had announced by then.
-3. One noisy reading is never mistaken for the turning point, a threshold or the dump. Nor is a dip before the beans go in taken for the turning point, or their going in for the dump.
+3. One noisy reading is never mistaken for the turning point, a threshold or the dump. Nor is a dip before the beans go in taken for the turning point, or their going in for the dump, unless that dip is a sharp fall of 25° itself (see above).
 4. Each event comes at most once, and in order: turning point, end of drying, end of browning, dump. Only the dump can skip any. None is dated before the one that it follows, or after its own announcement.
 5. A reading that's refused changes nothing.
 6. Evidence is readings that agree for the whole of the hold, with no gap among them.
@@ -22,10 +25,10 @@
 - If several stretches are equally low, the first is the turning point.
 - A threshold that's passed in a gap is dated just after the gap, or missed if the readings are below it again by then. A turning point in a gap is dated at the lower side.
 - A dump in a gap is dated just before it. If slow cooling explains what was lost in the gap, the dump is dated just after it, or missed if the fall is over.
-- Noise that gets into every stretch holds events back for as long as it lasts.
+- Noise that gets into every stretch holds events back for as long as it lasts, and one that's over by then is missed.
+- A rise of 2° that lasts the hold is the turning point, even partway down the beans' fall. The rest of that fall is then the dump.
 - A detector follows one batch. After the dump it announces nothing, but still gives the rate of rise.
 - There's no rate of rise until the readings cover the smoothing time with one to spare at each end, at first and after a gap.
-- Times are trusted. After one that's far in the future, the readings that follow are refused.
 - The threshold for drying has to be below the one for browning.
 - The command rounds temperatures to a thousandth of a degree, ignores other columns, and skips blank lines and rows with an empty temperature.
 - A row needs as many cells as the header, and only one column may be called `time` or `temperature`. A cell that begins with a quote runs to its closing quote, even on a later line.

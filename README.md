@@ -18,7 +18,7 @@ A recording is CSV with a header, and the columns `time` (in seconds) and `tempe
 
     head -n 180 samples/roast.csv | tmp/roast --dry-end 150 --browning-end 196
 
-`--curve` prints every reading with its rate of rise and phase instead, and `--help` lists the other settings. The exit code is 1 for a bad line, and 2 for a wrong option or a file that can't be read.
+`--curve` prints every reading with its rate of rise and phase instead. That takes a second or two for a roast at a hundred readings a second, and minutes at a thousand. `--help` lists the other settings. The exit code is 1 for a bad line, and 2 for a wrong option or a file that can't be read.
 
 ## The library
 
@@ -46,7 +46,7 @@ fn main() {
 
 ## How it decides
 
-Evidence is always a *stretch*: the latest readings, at least two of them, over at least 3 s. A condition has to hold for every reading in the stretch, so a spike can delay an event but can't cause one. All of these numbers are settings.
+Evidence is always a *stretch*: the latest readings, at least two of them, over at least 3 s. A condition has to hold for every reading in the stretch, so a spike can move an event by a few readings, but is never enough for one. All of these numbers are settings.
 
 | What | When it's confirmed | Its time |
 |-|-|-|
@@ -58,7 +58,8 @@ Evidence is always a *stretch*: the latest readings, at least two of them, over 
 - **A sharp fall** is what's lost beyond 15° a minute, so a roast that stalls or cools slowly isn't taken for a dump.
 - **The rate of rise** is the slope of a least-squares line through 30 s of readings, each replaced by the median of itself and its neighbors. So the line ends one reading before the newest. Events don't wait for it.
 - **A gap** is more than 15 s with no reading. Nothing is filled in. The stretch and the rate start afresh, and the phase is kept. For a log that was kept by hand, raise `--max-gap`.
-- **If the recording starts as the beans go in, or later,** pass `--is-charged` in case too little of the fall is in it.
+- **If the recording starts during the beans' fall,** pass `--is-charged` in case too little of the fall is in it. The first rise is then taken for the turning point, so that event is false if the recording starts before the fall or after the turn.
+- **If the probe fails,** leave its readings out. A run of zeros that lasts the hold looks like a sharp fall.
 
 ## What's proved and what's tested
 
@@ -66,7 +67,7 @@ Proved of the library, for any readings and settings:
 - **Events are final.** An announced event is never changed or removed. Wherever you stop a roast, its events are exactly those that the whole roast had announced by then.
 - **They're in order.** Each comes at most once. The turning point is first, and browning never ends unless drying has. No event is dated before the one that it follows, and each is dated before its own announcement.
 - **They rest on evidence.** Each event, and the beans going in, has the stretches that the table asks for, from its own phase. Those last the hold and have no gap, so a shorter burst of noise is never a whole stretch. No stretch from the beans going in to the turning point's announcement was lower than the turning point.
-- **No one reading can cause an event.** Leave out any reading that you like, and the others still show the sharp fall of the beans going in, the rise after the turning point, the threshold being reached, or the sharp fall of the dump. The bottom that they show is no earlier than the beans' fall, unless you said that they were in already, and the dump's fall begins no earlier than the date of any other event.
+- **No one reading is enough for an event.** Leave out any reading that you like, and some of the others still show the sharp fall of the beans going in, the rise after the turning point, the threshold being reached, or the sharp fall of the dump. That may be just one reading at each level, so two noisy readings can be enough if they last the hold. The bottom that they show is no earlier than the beans' fall, unless you said that they were in already, and the dump's fall begins no earlier than the date of any other event.
 - **The detector never stays silent.** Once a phase has the stretches that the table asks for, the reading that completes them ends that phase. For a threshold, that reading has to come after the one that announced the event before. A fall has to start from a stretch that ends no earlier than that one.
 - **An ordinary roast gets all four events,** if its stretches fall sharply, turn, pass both thresholds and fall sharply again, and do none of those out of turn.
 - A reading is refused exactly when it isn't later than the last, and then nothing changes.

@@ -160,3 +160,54 @@ test "wrong options and missing files exit with 2" with scenarios {
     expect run_command("roast.csv").exit_code == 2
   })
 }
+
+// ## A failed probe
+
+// Writes a recording with a reading every 3 s.
+fn every_3s(temperatures: [Int]) -> Text {
+  recorded(List.filled_by(temperatures.size, i => Reading {
+    time: i * 3s,
+    temperature: roast.Degrees(temperatures[i]),
+  }))
+}
+
+fn unbelievable_note(line_number: Int, temperature: Str) -> Text {
+  "roast: line {line_number}: {temperature}° isn't believable, so it's left out"
+    + " (see --min-temperature and --max-temperature)\n"
+}
+
+test "a probe that reads -1 for a while isn't a dump" with scenarios {
+  with_tool(() => {
+    input = every_3s(
+      [200, 200, 150, 120, 100, 98, 99, 104, 110, 130, 151, 160]
+        + [-1, -1, 180, 197, 200, 205, 206, 180, 160]
+    )
+    expect run_command(thresholds, input: input) == CommandResult {
+      stdout: [
+        "  0:16  turning point     99.0°  announced at 0:24\n",
+        "  0:30  end of drying    151.0°  announced at 0:33\n",
+        "  0:45  end of browning  197.0°  announced at 0:48\n",
+        "  0:54  dump             205.0°  announced at 1:00\n",
+      ].join(""),
+      stderr: unbelievable_note(14, "-1"),
+    }
+  })
+}
+
+test "zeros aren't a turning point, and 1372 isn't a threshold" with scenarios {
+  with_tool(() => {
+    input = every_3s(
+      [200, 200, 150, 120, 0, 0, 100, 98, 99, 104, 110, 1372, 1372]
+        + [130, 151, 160, 180, 197, 200, 205, 206, 180, 160]
+    )
+    expect run_command(thresholds, input: input) == CommandResult {
+      stdout: [
+        "  0:22  turning point     99.0°  announced at 0:30\n",
+        "  0:42  end of drying    151.0°  announced at 0:45\n",
+        "  0:51  end of browning  197.0°  announced at 0:54\n",
+        "  1:00  dump             205.0°  announced at 1:06\n",
+      ].join(""),
+      stderr: unbelievable_note(6, "0") + unbelievable_note(13, "1372"),
+    }
+  })
+}

@@ -20,6 +20,28 @@ pub fn half_agrees_with_whole(half: Detector, later_readings: [Reading]) -> Bool
   whole.events.filter(event => event.announced <= stopped_at) == half.events
 }
 
+// A roast leaves the detector just as it would have without its unbelievable readings. That goes
+// for any roast, and so for the events, the rate and the phase after each reading of a longer one.
+pub fn unbelievable_readings_change_nothing(
+  start: Detector,
+  readings: [Reading],
+) -> ProofOnly<Bool> {
+  claim result
+
+  settings = start.settings
+  var given_all = copy start, spared = copy start
+  for reading in readings {
+    invariant identical(given_all, spared) and spared.settings == settings
+
+    _ = given_all.add(reading) catch _ { none }
+    if settings.min_temperature <= reading.temperature <= settings.max_temperature {
+      _ = spared.add(reading) catch _ { none }
+    }
+  }
+
+  proof_only(identical(given_all, spared))
+}
+
 // The stretches that give an ordinary roast its shape.
 pub spec data Landmarks {
   charge: Fall,

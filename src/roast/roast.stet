@@ -67,6 +67,10 @@ pub type Detector {
     @tracker.phase is :preheating | :charging
   }
 
+  // What a failed probe sends is never evidence, and never an event's temperature.
+  claim every reading in @seen { @settings.believes(reading.temperature) }
+  claim every event in @events { @settings.believes(event.temperature) }
+
   // Events rest on stretches that last the hold and have no gap.
   claim are_confirmed(@events, @seen, @settings, @tracker.charge)
   claim is_turn_lowest(@events, @seen, @settings, @tracker.charge)

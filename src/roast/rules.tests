@@ -29,6 +29,8 @@ fn wild_roast(seed: u64) -> (Settings, List<Reading>) {
     charge_fall: 2,
     turn_rise: 1,
     dump_fall: 3,
+    min_temperature: -200,  // No walk gets this far.
+    max_temperature: 200,
   }
 
   var readings = List<Reading>(), time = -20s, level = 0, slope = -2
@@ -81,6 +83,28 @@ test "events come once each and in order, and none is dated after its announceme
   expect events.is_empty() or events[0].kind == :turning_point
   for i in 1..events.size {
     expect Int(events[i - 1].kind) < Int(events[i].kind) and events[i - 1].time <= events[i].time
+  }
+}
+
+test "unbelievable readings change nothing, however many and wherever they come" (seed: u64) {
+  (settings, readings) = uneven_roast(seed)
+  var rng = random.new(seed), given_all = Detector(settings), spared = Detector(settings)
+  for reading in readings {
+    for _ in 0..(if rng.chance(0.3) { rng.between(1, 20) } else { 0 }) {
+      beyond = Degrees.units(if rng.chance(0.5) { 1 } else { rng.between(1, 1_000_000) })
+      temperature = if rng.chance(0.5) {
+        settings.min_temperature - beyond
+      } else {
+        settings.max_temperature + beyond
+      }
+
+      time = reading.time + rng.between(-8, 8) * (if rng.chance(0.9) { 250ms } else { 1h })
+      _ = given_all.add(Reading { time, temperature }) catch _ { none }
+    }
+
+    expect given_all.add(reading) == spared.add(reading)
+    expect given_all.events == spared.events and given_all.phase() == spared.phase()
+    expect given_all.rate_of_rise() == spared.rate_of_rise()
   }
 }
 

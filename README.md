@@ -7,7 +7,7 @@ A Stet library that splits a coffee roast into phases from live bean temperature
     stet build -o tmp/roast
     tmp/roast samples/roast.csv --dry-end 150 --browning-end 196
 
-The sample is a made-up roast with two wild readings in it. It prints:
+The sample is a made-up roast with two wild readings in it. One is a zero, which gets a note on standard error. It prints:
 
       1:18  turning point     98.8°  announced at 1:48
       4:46  end of drying    150.2°  announced at 4:50
@@ -25,13 +25,15 @@ A recording is CSV with a header, and the columns `time` (in seconds) and `tempe
 Copy src/roast/ into your program's src/. It does no input or output, and doesn't read the clock.
 
 ```stet
-import ./roast/roast { Degrees, Detector, Reading, Settings }
+import ./roast/roast { Degrees, Detector, Reading, Settings, Unbelievable }
 
 fn main() {
   var detector = Detector(Settings { dry_end: 150, browning_end: 196 })
   for second in 0..400 {
     temperature = Degrees(if second < 55 { 200 - 2 * second } else { 90 + (second - 55) / 3 })
-    if detector.add(Reading { time: second * 1s, temperature }) is some(event) {
+    announced = detector.add(Reading { time: second * 1s, temperature })
+      catch Unbelievable(_) { continue }
+    if announced is some(event) {
       Console.print("{event.kind} at {event.time}, {event.temperature}°")
     }
   }
@@ -42,7 +44,7 @@ fn main() {
 }
 ```
 
-`add` fails with `OutOfOrder` if a reading isn't later than the last. `detector.events` has all the events so far. For a probe that gives floats, use `Degrees.from_float(x, :half_even)`.
+`add` fails with `Unbelievable` if a reading's temperature is out of range, whatever its time, and otherwise with `OutOfOrder` if it isn't later than the last. Neither changes anything, so catch them and go on. `detector.events` has all the events so far. For a probe that gives floats, use `Degrees.from_float(x, :half_even)`.
 
 ## How it decides
 
@@ -59,7 +61,7 @@ Evidence is always a *stretch*: the latest readings, at least two of them, over 
 - **The rate of rise** is the slope of a least-squares line through 30 s of readings, each replaced by the median of itself and its neighbors. So the line ends one reading before the newest. Events don't wait for it.
 - **A gap** is more than 15 s with no reading. Nothing is filled in. The stretch and the rate start afresh, and the phase is kept. For a log that was kept by hand, raise `--max-gap`.
 - **If the recording starts during the beans' fall,** pass `--is-charged` in case too little of the fall is in it. The first rise is then taken for the turning point, so that event is false if the recording starts before the fall or after the turn.
-- **If the probe fails,** leave its readings out. A run of zeros that lasts the hold looks like a sharp fall.
+- **A believable reading** is from `--min-temperature` (1°) to `--max-temperature` (600°), both included. Any other is left out as if it had never been sent, so it has no row in `--curve`, and a long run of them makes a gap. If your probe sends a number in that range when it fails, such as 32, narrow the range.
 
 ## What's proved and what's tested
 
@@ -70,7 +72,8 @@ Proved of the library, for any readings and settings:
 - **No one reading is enough for an event.** Leave out any reading that you like, and some of the others still show the sharp fall of the beans going in, the rise after the turning point, the threshold being reached, or the sharp fall of the dump. That may be just one reading at each level, so two noisy readings can be enough if they last the hold. The bottom that they show is no earlier than the beans' fall, unless you said that they were in already, and the dump's fall begins no earlier than the date of any other event.
 - **The detector never stays silent.** Once a phase has the stretches that the table asks for, the reading that completes them ends that phase. For a threshold, that reading has to come after the one that announced the event before. A fall has to start from a stretch that ends no earlier than that one.
 - **An ordinary roast gets all four events,** if its stretches fall sharply, turn, pass both thresholds and fall sharply again, and do none of those out of turn.
-- A reading is refused exactly when it isn't later than the last, and then nothing changes.
+- **Unbelievable readings change nothing.** Events, rates and phases are exactly those of the same roast without them, and no event has an unbelievable temperature.
+- A reading is refused exactly when it's unbelievable or isn't later than the last. The failure says which, and nothing changes.
 - There's a rate of rise exactly when the latest readings have no gap, and cover the smoothing time with one to spare at each end.
 - Adding a reading and asking for the rate of rise never panic.
 

@@ -15,27 +15,46 @@ data Options {
 
 Options is cli.Cli { file as "FILE" }
 
-fn feed(edit detector: Detector, reading: Reading, shows_curve: Bool) {
-  if detector.gap_before(reading.time) is some(gap) {
-    Log.line("roast: no readings for {gap} before {reading.time} (see --max-gap)")
+type Replay {
+  detector: Detector,
+  shows_curve: Bool,
+  is_probe_out: Bool = false,  // The latest reading was unbelievable.
+}
+
+fn Replay.feed(edit self, reading: Reading, line_number: Int) {
+  is_first = @detector.latest is none
+  gap = @detector.gap_before(reading.time)
+  announced = @detector.add(reading) catch roast.Unbelievable(wild) {
+    return @leave_out(F64(wild.temperature), line_number)
   }
 
-  is_first = detector.latest is none
-  announced = detector.add(reading)
-  if shows_curve {
+  @is_probe_out = false
+  if gap is some(wait) {
+    Log.line("roast: no readings for {wait} before {reading.time} (see --max-gap)")
+  }
+
+  if @shows_curve {
     if is_first { Console.print(report.curve_header) }
-    Console.print(report.curve_row(reading, detector.rate_of_rise(), detector.phase()))
+    Console.print(report.curve_row(reading, @detector.rate_of_rise(), @detector.phase()))
   } else if announced is some(event) {
     Console.print(report.event_line(event))
   }
 }
 
+// Notes an unbelievable reading, if it's the first of a run.
+fn Replay.leave_out(edit self, temperature: F64, line_number: Int) {
+  if replace(edit @is_probe_out, true) { return }
+  hint: LogLine = "see --min-temperature and --max-temperature"
+  Log.line("roast: line {line_number}: {temperature}° isn't believable, so it's left out ({hint})")
+}
+
 fn main() -> u8 {
   options = cli.read<Options>("roast") catch e { return cli.report(e) }
-  var detector = Detector(options.settings), parser = recording.Parser.new()
+  var replay = Replay { detector: Detector(options.settings), shows_curve: options.curve }
+  var parser = recording.Parser.new()
   {
     io.reader_or_stdin(options.file?.path()).each_line(line => {
-      if parser.add_line(line) is some(reading) { feed(edit detector, reading, options.curve) }
+      if parser.add_line(line) is some(reading) { replay.feed(reading, parser.line_number()) }
     })
 
     parser.end()
@@ -49,7 +68,7 @@ fn main() -> u8 {
     }
   }
 
-  if detector.events.is_empty() {
+  if replay.detector.events.is_empty() {
     Log.line("roast: found no turning point (if the recording starts late, see --is-charged)")
   }
 

@@ -11,6 +11,9 @@ const ordinary_events: List<Text> = [
   " 10:44  dump             213.5°  announced at 10:56\n",
 ]
 
+const no_turn_note =
+  "roast: found no turning point (if the recording starts late, see --is-charged)\n"
+
 fn rows(readings: [Reading]) -> Text {
   readings.map(reading => "{reading.time.float_seconds()},{reading.temperature}\n").join("")
 }
@@ -103,9 +106,7 @@ test "a gap and a missed charge are pointed out" with scenarios {
       }
 
     late = recorded(ordinary_roast()[90..])
-    expect run_command(thresholds, input: late) == CommandResult {
-      stderr: "roast: found no turning point (if the recording starts late, see --is-charged)\n",
-    }
+    expect run_command(thresholds, input: late) == CommandResult { stderr: no_turn_note }
   })
 }
 
@@ -139,6 +140,7 @@ test "the sample gives what README.md shows" with scenarios {
         "  9:02  end of browning  196.2°  announced at 9:06\n",
         " 11:00  dump             209.2°  announced at 11:12\n",
       ].join(""),
+      stderr: unbelievable_note(222, "0"),
     }
   })
 }
@@ -156,6 +158,12 @@ test "wrong options and missing files exit with 2" with scenarios {
       exit_code: 2,
       stderr: "roast: --hold: has to be longer than 0s (see --help)\n",
     }
+
+    expect run_command("roast.csv {thresholds} --min-temperature 300 --max-temperature 300")
+      == CommandResult {
+        exit_code: 2,
+        stderr: "roast: the minimum temperature has to be below the maximum (see --help)\n",
+      }
 
     expect run_command("roast.csv").exit_code == 2
   })
@@ -208,6 +216,40 @@ test "zeros aren't a turning point, and 1372 isn't a threshold" with scenarios {
         "  1:00  dump             205.0°  announced at 1:06\n",
       ].join(""),
       stderr: unbelievable_note(6, "0") + unbelievable_note(13, "1372"),
+    }
+  })
+}
+
+test "a rounded reading that's out of range has no row in the curve, whatever its time"
+    with scenarios {
+  with_tool(() => {
+    input = "time,temperature\n0,0.999\n1,1\n2,0.9996\n1,-1\n3,600.001\n3,600\n9999,0\n4,200\n"
+    expect run_command("{thresholds} --curve", input: input) == CommandResult {
+      stdout: "time,temperature,rate_of_rise,phase\n"
+        + "1,1,,preheating\n2,1,,preheating\n3,600,,preheating\n4,200,,preheating\n",
+      stderr: unbelievable_note(2, "0.999")
+        + unbelievable_note(5, "-1")
+        + unbelievable_note(8, "0")
+        + no_turn_note,
+    }
+  })
+}
+
+test "a long run of unbelievable readings makes a gap" with scenarios {
+  with_tool(() => {
+    input = every_3s(
+      [200, 200, 150, 120, 100, 98, 99, 104, 110, 130, 148, 150]
+        + [32, 32, 32, 32, 32, 165, 168, 180, 197, 200, 205, 206, 180, 160]
+    )
+    expect run_command("{thresholds} --min-temperature 40", input: input) == CommandResult {
+      stdout: [
+        "  0:16  turning point     99.0°  announced at 0:24\n",
+        "  0:51  end of drying    165.0°  announced at 0:54\n",
+        "  1:00  end of browning  197.0°  announced at 1:03\n",
+        "  1:09  dump             205.0°  announced at 1:15\n",
+      ].join(""),
+      stderr: unbelievable_note(14, "32")
+        + "roast: no readings for 18s before 51s (see --max-gap)\n",
     }
   })
 }

@@ -22,8 +22,14 @@ cat > expected <<'END'
  11:00  dump             229.3°  announced at 11:08
 END
 
-"$PROGRAM" roast.csv --dry-end 150.1 --browning-end 197.1 > whole
+"$PROGRAM" roast.csv --dry-end 150.1 --browning-end 197.1 > whole 2> notes
+diff expected whole
+test "$(grep -c believable notes)" = 14
+
+# The spikes do no harm even if they're believed.
+"$PROGRAM" roast.csv --dry-end 150.1 --browning-end 197.1 \
+  --min-temperature 0 --max-temperature 9999 > whole
 diff expected whole
 
-head -n 360000 roast.csv | "$PROGRAM" --dry-end 150.1 --browning-end 197.1 > half
+head -n 360000 roast.csv | "$PROGRAM" --dry-end 150.1 --browning-end 197.1 > half 2> notes
 head -n 2 expected | diff - half

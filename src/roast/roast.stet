@@ -29,6 +29,13 @@ OutOfOrder is Shown {
   fn text(self) -> LogLine { "the time {@time} isn't after the last one, {@latest}" }
 }
 
+// A reading was outside the settings' range of temperatures, as when the probe has failed.
+pub data Unbelievable { temperature: Degrees }
+
+Unbelievable is Shown {
+  fn text(self) -> LogLine { "the temperature {@temperature} isn't believable" }
+}
+
 // Follows one roast.
 pub type Detector {
   pub readonly settings: Settings,
@@ -112,10 +119,19 @@ pub fn Detector.new(settings: Settings) -> Detector {
   }
 }
 
-// Takes the next reading, and returns the event that it confirms, if any.
-pub fn Detector.add(edit self, reading: Reading) -> ignorable Event? fails OutOfOrder {
+// Takes the next reading, and returns the event that it confirms, if any. A reading that's refused
+// changes nothing, so the caller can go on with the next.
+pub fn Detector.add(edit self, reading: Reading) -> ignorable Event?
+    fails Unbelievable | OutOfOrder {
   claim never panics
-  claim fails == (old @latest is some(latest) and reading.time <= latest)
+  claim if not (old @settings).believes(reading.temperature) {
+    fails Unbelievable
+  } else if old @latest is some(latest) and reading.time <= latest {
+    fails OutOfOrder
+  } else {
+    succeeds
+  }
+
   claim if fails { identical(self, old self) }
   claim if succeeds { @latest == reading.time and @settings == old @settings }
 
@@ -140,6 +156,11 @@ pub fn Detector.add(edit self, reading: Reading) -> ignorable Event? fails OutOf
     @phase() is :charging and every doubted: Duration {
       noise.is_charge_shown_without(doubted, @seen, @settings, reading.time)
     }
+  }
+
+  if reading.temperature < @settings.min_temperature
+      or reading.temperature > @settings.max_temperature {
+    fail Unbelievable { temperature: reading.temperature }
   }
 
   if @latest is some(latest) and reading.time <= latest {

@@ -1,6 +1,12 @@
 import ./curves { curve, ordinary_roast, with_gap, with_noise_at }
 
-const usual = Settings { dry_end: 150, browning_end: 196 }
+// The range is wide, so that the wild readings in these tests aren't just left out.
+const usual = Settings {
+  dry_end: 150,
+  browning_end: 196,
+  min_temperature: -9999,
+  max_temperature: 9999,
+}
 
 fn detector_after(readings: [Reading], settings: Settings = usual) -> Detector {
   var detector = Detector(settings)
@@ -216,4 +222,13 @@ test "a reading that isn't later than the last is refused, and changes nothing" 
   expect detector.events == before.events and detector.latest == before.latest
   expect detector.evidence == before.evidence and detector.trend == before.trend
   expect detector.phase() == before.phase() and detector.tracker.mark == before.tracker.mark
+}
+
+test "a reading from 1 to 600 is believable, and any other is refused whatever its time" {
+  var detector = Detector(Settings { dry_end: 150, browning_end: 196 })
+  detector.add(Reading { time: 0s, temperature: 1 })
+  detector.add(Reading { time: 1s, temperature: 600 })
+  wild = Reading { time: each(0s, 1s, 2s, 1h), temperature: each(0.999, 600.001) }
+  expect detector.add(wild) fails Unbelievable { .. }
+  expect detector.latest == 1s
 }

@@ -14,6 +14,14 @@ fn events_in(readings: [Reading], settings: Settings) -> List<Event> {
   announced
 }
 
+fn believing_all(settings: Settings) -> Settings {
+  Settings {
+    ..settings,
+    min_temperature: Degrees.units(Int.min_value()),
+    max_temperature: Degrees.units(Int.max_value()),
+  }
+}
+
 // ## Wild curves
 
 // With small whole numbers, a short walk has many events and many ties.
@@ -111,7 +119,7 @@ test "unbelievable readings change nothing, however many and wherever they come"
 test "no reading is too extreme" (readings: List<Reading>, settings: Settings) {
   var in_order = readings.sorted_by(reading => reading.time)
   in_order.dedup_by(reading => reading.time)
-  var detector = Detector(settings)
+  var detector = Detector(believing_all(settings))
   for reading in in_order {
     detector.add(reading)
     expect (detector.rate_of_rise() else 0.0).is_finite()
@@ -276,7 +284,8 @@ test "small errors make a small error in the rate, however the readings are spac
   var rng = random.new(seed), time = 0s
   smoothing = rng.between(1, 60) * 1s
   truth = rng.between(-30, 30)
-  var detector = Detector(Settings { dry_end: 150, browning_end: 196, smoothing, max_gap: 1m })
+  var detector =
+    Detector(believing_all(Settings { dry_end: 150, browning_end: 196, smoothing, max_gap: 1m }))
   for _ in 0..32 {
     time += rng.between(1, 60) * (rng.choice([1ms, 100ms, 1s]) else panic("there are three"))
     exact = Degrees.units(truth * time.ms() / 60)
@@ -362,7 +371,8 @@ test "a noisy roast's rate is close to the truth" (seed: u64, pace: Pace) {
 test "the events are still close with one wild reading, wherever it is" {
   readings = lifelike_roast(1, 2s, :celsius)
   wild: Degrees = each(-9999, 80, 170, 9999)
+  settings = believing_all(Scale.celsius.settings())
   for index in 0..readings.size {
-    expect_true_events(events_in(with_noise_at(readings, index, wild), Scale.celsius.settings()))
+    expect_true_events(events_in(with_noise_at(readings, index, wild), settings))
   }
 }

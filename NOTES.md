@@ -33,5 +33,6 @@
 - The command rounds temperatures to a thousandth of a degree, ignores other columns, and skips blank lines and rows with an empty temperature.
 - A row needs as many cells as the header, and only one column may be called `time` or `temperature`. A cell that begins with a quote runs to its closing quote, even on a later line.
 - The command notes the first of each run of unbelievable readings, with its line and temperature. Any believable reading ends a run.
+- Any number outside the range is unbelievable, however large, even `inf`. A temperature of `NaN`, or a time that can't be read, is a bad line.
 - The command stops at the first bad line, and the events that it has printed stand.
 - The command notes each gap on standard error, and says there if it found no turning point. Neither changes the exit code.

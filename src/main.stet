@@ -54,7 +54,11 @@ fn main() -> u8 {
   var parser = recording.Parser.new()
   {
     io.reader_or_stdin(options.file?.path()).each_line(line => {
-      if parser.add_line(line) is some(reading) { replay.feed(reading, parser.line_number()) }
+      parsed = parser.add_line(line) catch recording.OffScale(wild) {
+        return replay.leave_out(wild.temperature, parser.line_number())
+      }
+
+      if parsed is some(reading) { replay.feed(reading, parser.line_number()) }
     })
 
     parser.end()

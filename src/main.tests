@@ -253,3 +253,12 @@ test "a long run of unbelievable readings makes a gap" with scenarios {
     }
   })
 }
+
+test "a temperature that's too large to hold is left out like any other" with scenarios {
+  with_tool(() => {
+    (wild, shown) = each(("9.9e37", "9.9e+37"), ("-1e30", "-1e+30"), ("inf", "Infinity"))
+    input = "{recorded(ordinary_roast()[..300])}270,{wild}\n270,-1\n{rows(ordinary_roast()[300..])}"
+    expect run_command(thresholds, input: input)
+      == CommandResult { stdout: ordinary_events.join(""), stderr: unbelievable_note(302, shown) }
+  })
+}

@@ -11,7 +11,7 @@ fn readings_in(recording: [u8]) -> List<Reading> {
 }
 
 fn complaint(text: Str) -> Text {
-  _ = readings_in(text) catch e { return e.message }
+  _ = readings_in(text) catch BadLine(bad) { return bad.message }
   ""
 }
 
@@ -108,5 +108,6 @@ test complaint {
   "time,temperature\n1,90,5\n"  => "a row has a different number of cells than the header"
   "time,temperature\n1,\"90\n"  => "a quote isn't closed"
   "time,temperature\n1e30,90\n" => "time: is out of range"
-  "time,temperature\n1,1e30\n"  => "temperature: is out of range"
 }
+
+expect readings_in("time,temperature\n1,1e30\n") fails OffScale { .. }

@@ -262,3 +262,36 @@ test "a temperature that's too large to hold is left out like any other" with sc
       == CommandResult { stdout: ordinary_events.join(""), stderr: unbelievable_note(302, shown) }
   })
 }
+
+// ## Repeated times
+
+fn repeated_note(line_number: Int, time: Duration) -> Text {
+  "roast: line {line_number}: the time {time} is repeated, so this row and any like it are skipped\n"
+}
+
+test "a repeated time is skipped, with one note, and an earlier time still stops the replay"
+    with scenarios {
+  with_tool(() => {
+    input = every_3s([200, 200, 150, 120, 100, 98, 99, 104, 110, 130, 151])
+      + "30,90\n33,160\n36,100\n36,100\n39,180\n42,197\n45,200\n44,201\n48,205\n"
+    expect run_command(thresholds, input: input) == CommandResult {
+      exit_code: 1,
+      stdout: [
+        "  0:16  turning point     99.0°  announced at 0:24\n",
+        "  0:30  end of drying    151.0°  announced at 0:33\n",
+        "  0:42  end of browning  197.0°  announced at 0:45\n",
+      ].join(""),
+      stderr: repeated_note(13, 30s)
+        + "roast: line 20: the time 44s isn't after the last one, 45s\n",
+    }
+  })
+}
+
+test "a log of two readings a second may be stamped in whole seconds" with scenarios {
+  readings = ordinary_roast(500ms)
+    .map(reading => Reading { ..reading, time: reading.time.ms().floor_div(1000) * 1s })
+  with_tool(() => {
+    expect run_command(thresholds, input: recorded(readings))
+      == CommandResult { stdout: ordinary_events.join(""), stderr: repeated_note(3, -30s) }
+  })
+}

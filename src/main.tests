@@ -1,4 +1,5 @@
 // These tests run the real main on a simulated machine.
+import random
 import server/scenarios { CommandResult, becomes_true, run_command, start_command }
 import ./roast/curves { ordinary_roast, with_gap }
 
@@ -293,5 +294,30 @@ test "a log of two readings a second may be stamped in whole seconds" with scena
   with_tool(() => {
     expect run_command(thresholds, input: recorded(readings))
       == CommandResult { stdout: ordinary_events.join(""), stderr: repeated_note(3, -30s) }
+  })
+}
+
+// A roast with a reading every 4 s, so that any two in a row last the hold. Some are noisy, and
+// some of those are unbelievable.
+fn noisy_roast(edit rng: random.Rng) -> List<Reading> {
+  ordinary_roast(4s).map(reading => if rng.chance(0.05) {
+    Reading { ..reading, temperature: roast.Degrees(rng.between(-100, 700)) }
+  } else {
+    reading
+  })
+}
+
+test "sending any rows again changes nothing that's printed" (seed: u64, shows_curve: Bool)
+    with scenarios {
+  var rng = random.new(seed)
+  readings = noisy_roast(edit rng)
+  stuttered = readings.flat_map(reading => List.filled(rng.between(1, 3), reading))
+  command = if shows_curve { "{thresholds} --curve" } else { "{thresholds}" }
+  with_tool(() => {
+    once = run_command(command, input: recorded(readings))
+    again = run_command(command, input: recorded(stuttered))
+    expect again.exit_code == 0 and again.stdout == once.stdout
+    expect again.stderr.count("repeated") == 1
+    expect again.stderr.count("believable") == once.stderr.count("believable")
   })
 }

@@ -42,6 +42,17 @@ pub fn unbelievable_readings_change_nothing(
   proof_only(identical(given_all, spared))
 }
 
+// A reading that's sent twice in a row is refused the second time, so it can't confirm itself.
+pub fn repeat_changes_nothing(start: Detector, reading: Reading) -> ProofOnly<Bool> {
+  claim result
+
+  var once = copy start
+  _ = once.add(reading) catch _ { none }
+  var twice = copy once
+  _ = twice.add(reading) catch _ { return proof_only(identical(twice, once)) }
+  proof_only(false)
+}
+
 // The stretches that give an ordinary roast its shape.
 pub spec data Landmarks {
   charge: Fall,

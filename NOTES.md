@@ -5,7 +5,7 @@
 - **What if the beans are dumped before the turning point?** That looks just like the fall after the beans go in, so no dump is announced. If the empty drum then heats up again, it gets a turning point and both thresholds. Should a turn that's too late or too cold be refused?
 - **How do we know that the beans went in?** The spec has no such event. The detector waits for a deep, sharp fall, unless it's told that they're already in. A sharp fall as deep as that while the empty drum preheats is taken for it: open the door so that 210° falls to 170° in 30 s, and all four events are wrong, with the beans going in announced as the dump. So is the dump in a recording that missed the beans going in. Should the caller be able to say when they go in? Today it can only start a new detector then.
 - **What if a recording starts after the turning point?** Told that the beans are in, the detector announces a false turning point at the start, and then any threshold that's already passed. The later events are right. Should it skip what it didn't see? Then the turning point wouldn't always be first.
-- **Should one wrong time end a roast?** Times are trusted. After one that's far in the future, the library refuses the readings that follow, and the command stops. The command also stops at a repeated time. It could skip such a row with a note, and the library could wait for a second reading to confirm a jump.
+- **Should one wrong time end a roast?** Times are trusted. After one that's far in the future, the library refuses the readings that follow, and the command stops. The library could wait for a second reading to confirm a jump.
 
 ## Rules that must always hold
 1. An event that I've been told about is never changed or taken back.
@@ -17,6 +17,7 @@
 7. The detector never stays silent: an event is announced as soon as there is evidence for it.
 8. An ordinary roast gets all four events, close to when they really happened.
 9. Unbelievable readings, however many and wherever they come, change nothing: events, rates and phases are exactly those of the same roast without them.
+10. Sending any row twice in a row changes no event, so a noisy reading never confirms itself.
 
 ## Other rules
 - A reading announces at most one event. If several are due, as when the turning point is above a threshold, they come with the readings that follow.
@@ -32,7 +33,7 @@
 - The threshold for drying has to be below the one for browning, and the minimum temperature below the maximum.
 - The command rounds temperatures to a thousandth of a degree, ignores other columns, and skips blank lines and rows with an empty temperature.
 - A row needs as many cells as the header, and only one column may be called `time` or `temperature`. A cell that begins with a quote runs to its closing quote, even on a later line.
-- The command notes the first of each run of unbelievable readings, with its line and temperature. Any believable reading ends a run.
+- The command notes the first of each run of unbelievable readings, with its line and temperature. Any believable reading ends a run, even one that's skipped for its time.
 - Any number outside the range is unbelievable, however large, even `inf`. A temperature of `NaN`, or a time that can't be read, is a bad line.
 - The command stops at the first bad line, and the events that it has printed stand.
 - The command notes each gap on standard error, and says there if it found no turning point. Neither changes the exit code.

@@ -18,6 +18,8 @@ A recording is CSV with a header, and the columns `time` (in seconds) and `tempe
 
     head -n 180 samples/roast.csv | tmp/roast --dry-end 150 --browning-end 196
 
+A row with the same time as the last reading that was used is skipped, and only the first such row in a recording gets a note on standard error. An earlier time is a bad line.
+
 `--curve` prints every reading with its rate of rise and phase instead. That takes a second or two for a roast at a hundred readings a second, and minutes at a thousand. `--help` lists the other settings. The exit code is 1 for a bad line, and 2 for a wrong option or a file that can't be read.
 
 ## The library
@@ -73,7 +75,7 @@ Proved of the library, for any readings and settings:
 - **The detector never stays silent.** Once a phase has the stretches that the table asks for, the reading that completes them ends that phase. For a threshold, that reading has to come after the one that announced the event before. A fall has to start from a stretch that ends no earlier than that one.
 - **An ordinary roast gets all four events,** if its stretches fall sharply, turn, pass both thresholds and fall sharply again, and do none of those out of turn.
 - **Unbelievable readings change nothing.** Events, rates and phases are exactly those of the same roast without them, and no event has an unbelievable temperature.
-- A reading is refused exactly when it's unbelievable or isn't later than the last. The failure says which, and nothing changes.
+- A reading is refused exactly when it's unbelievable or isn't later than the last. The failure says which, and nothing changes. So a reading that's sent twice in a row counts once.
 - There's a rate of rise exactly when the latest readings have no gap, and cover the smoothing time with one to spare at each end.
 - Adding a reading and asking for the rate of rise never panic.
 

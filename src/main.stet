@@ -19,13 +19,18 @@ type Replay {
   detector: Detector,
   shows_curve: Bool,
   is_probe_out: Bool = false,  // The latest reading was unbelievable.
+  has_repeated: Bool = false,  // Some row has been skipped for its time.
 }
 
 fn Replay.feed(edit self, reading: Reading, line_number: Int) {
   is_first = @detector.latest is none
   gap = @detector.gap_before(reading.time)
-  announced = @detector.add(reading) catch roast.Unbelievable(wild) {
-    return @leave_out(F64(wild.temperature), line_number)
+  announced = @detector.add(reading) catch e {
+    return match e {
+      roast.Unbelievable(wild) => @leave_out(F64(wild.temperature), line_number)
+      roast.OutOfOrder(late) if late.time == late.latest => @skip_repeat(late.time, line_number)
+      roast.OutOfOrder(late) => fail late
+    }
   }
 
   @is_probe_out = false
@@ -46,6 +51,15 @@ fn Replay.leave_out(edit self, temperature: F64, line_number: Int) {
   if replace(edit @is_probe_out, true) { return }
   hint: LogLine = "see --min-temperature and --max-temperature"
   Log.line("roast: line {line_number}: {temperature}° isn't believable, so it's left out ({hint})")
+}
+
+// Notes a believable reading whose time is repeated, if it's the first in the recording.
+fn Replay.skip_repeat(edit self, time: Duration, line_number: Int) {
+  @is_probe_out = false
+  if replace(edit @has_repeated, true) { return }
+  Log.line(
+    "roast: line {line_number}: the time {time} is repeated, so this row and any like it are skipped"
+  )
 }
 
 fn main() -> u8 {

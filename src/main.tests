@@ -74,10 +74,10 @@ test "a bad line stops the replay, and the events before it stand" with scenario
       stderr: "roast: line 302: temperature: must be a number\n",
     }
 
-    expect run_command(thresholds, input: "{half}269,152\n") == CommandResult {
+    expect run_command(thresholds, input: "{half}268,152\n") == CommandResult {
       exit_code: 1,
       stdout,
-      stderr: "roast: line 302: the time 269s isn't after the last one, 269s\n",
+      stderr: "roast: line 302: the time 268s isn't after the last one, 269s\n",
     }
   })
 }
@@ -93,7 +93,7 @@ test "a quote that's never closed is reported where it opened" with scenarios {
 test "blank lines and the lines of a long note are counted" with scenarios {
   with_tool(() => {
     start = "\ntime,temperature,note\n1,90,\"gas\ndown\"\n  \n"
-    row = each("1,91,", "2,hot,", "2,91", "2,91,\"gas\n3,92,\"fan\"")
+    row = each("0,91,", "2,hot,", "2,91", "2,91,\"gas\n3,92,\"fan\"")
     expect run_command(thresholds, input: "{start}{row}\n").stderr.starts_with("roast: line 6: ")
   })
 }
@@ -294,6 +294,21 @@ test "a log of two readings a second may be stamped in whole seconds" with scena
   with_tool(() => {
     expect run_command(thresholds, input: recorded(readings))
       == CommandResult { stdout: ordinary_events.join(""), stderr: repeated_note(3, -30s) }
+  })
+}
+
+test "only a reading that was used can be repeated, and a repeat ends a run of wild ones"
+    with scenarios {
+  with_tool(() => {
+    input = "time,temperature\n1,-1\n1,200\n1,-2\n1,201\n1,-3\n2,\n2,-4\n2,202\n"
+    expect run_command("{thresholds} --curve", input: input) == CommandResult {
+      stdout: "time,temperature,rate_of_rise,phase\n1,200,,preheating\n2,202,,preheating\n",
+      stderr: unbelievable_note(2, "-1")
+        + unbelievable_note(4, "-2")
+        + repeated_note(5, 1s)
+        + unbelievable_note(6, "-3")
+        + no_turn_note,
+    }
   })
 }
 

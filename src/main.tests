@@ -13,7 +13,7 @@ const ordinary_events: List<Text> = [
 ]
 
 const no_turn_note =
-  "roast: found no turning point (if the recording starts late, see --is-charged)\n"
+  "roast: found no turning point (if the replay starts during the beans' fall, see --is-charged)\n"
 
 fn rows(readings: [Reading]) -> Text {
   readings.map(reading => "{reading.time.float_seconds()},{reading.temperature}\n").join("")
@@ -334,5 +334,16 @@ test "sending any rows again changes nothing that's printed" (seed: u64, shows_c
     expect again.exit_code == 0 and again.stdout == once.stdout
     expect again.stderr.count("repeated") == 1
     expect again.stderr.count("believable") == once.stderr.count("believable")
+  })
+}
+
+// ## The closing notes
+
+const no_dump_note = "roast: found no dump\n"
+
+test "a recording that ends before the dump says so" with scenarios {
+  with_tool(() => {
+    expect run_command(thresholds, input: recorded(ordinary_roast()[..300]))
+      == CommandResult { stdout: ordinary_events[..2].join(""), stderr: no_dump_note }
   })
 }

@@ -1,7 +1,7 @@
 // These tests run the real main on a simulated machine.
 import random
 import server/scenarios { CommandResult, becomes_true, run_command, start_command }
-import ./roast/curves { ordinary_roast, with_gap }
+import ./roast/curves { curve, ordinary_roast, with_gap }
 
 const thresholds = "--dry-end 150 --browning-end 196"
 
@@ -345,5 +345,29 @@ test "a recording that ends before the dump says so" with scenarios {
   with_tool(() => {
     expect run_command(thresholds, input: recorded(ordinary_roast()[..300]))
       == CommandResult { stdout: ordinary_events[..2].join(""), stderr: no_dump_note }
+  })
+}
+
+test "wherever a recording ends, the note says what's missing, unless a bad line ended it"
+    with scenarios {
+  // The second roast is dumped early, so it has a dump and no thresholds.
+  readings = each(ordinary_roast(10s), curve([(0, 200), (60, 90), (200, 140), (230, 90)], 10s))
+  with_tool(() => {
+    for end in 0..=readings.size {
+      input = recorded(readings[..end])
+      replayed = run_command(thresholds, input: input)
+      note = if replayed.stdout.contains("dump") {
+        ""
+      } else if replayed.stdout.contains("turning point") {
+        no_dump_note
+      } else {
+        no_turn_note
+      }
+
+      expect replayed.exit_code == 0 and replayed.stderr == note
+      expect run_command("{thresholds} --curve", input: input).stderr == note
+      expect run_command(thresholds, input: "{input}900,hot\n").stderr
+        == "roast: line {end + 2}: temperature: must be a number\n"
+    }
   })
 }

@@ -36,4 +36,4 @@
 - The command notes the first of each run of unbelievable readings, with its line and temperature. Any believable reading ends a run, even one that's skipped for its time.
 - Any number outside the range is unbelievable, however large, even `inf`. A temperature of `NaN`, or a time that can't be read, is a bad line.
 - The command stops at the first bad line, and the events that it has printed stand.
-- The command notes each gap on standard error, and says there if it found no turning point. Neither changes the exit code.
+- The command notes each gap on standard error, and says there if it found no turning point, or one but no dump, unless a bad line stopped it. It advises `--is-charged` only for a start during the beans' fall. No note changes the exit code.

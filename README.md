@@ -14,7 +14,7 @@ The sample is a made-up roast with two wild readings in it. One is a zero, which
       9:02  end of browning  196.2°  announced at 9:06
      11:00  dump             209.2°  announced at 11:12
 
-A recording is CSV with a header, and the columns `time` (in seconds) and `temperature`. With no file, it's read from standard input, and each event is printed as soon as it's known. Half of the sample gives the first two lines:
+A recording is CSV with a header, and the columns `time` (in seconds) and `temperature`. With no file, it's read from standard input, and each event is printed as soon as it's known. Half of the sample gives the first two lines, and a note that it found no dump:
 
     head -n 180 samples/roast.csv | tmp/roast --dry-end 150 --browning-end 196
 

@@ -87,7 +87,10 @@ fn main() -> u8 {
   }
 
   if replay.detector.events.is_empty() {
-    Log.line("roast: found no turning point (if the recording starts late, see --is-charged)")
+    hint: LogLine = "if the replay starts during the beans' fall, see --is-charged"
+    Log.line("roast: found no turning point ({hint})")
+  } else if replay.detector.phase() is not :cooling {
+    Log.line("roast: found no dump")
   }
 
   0

@@ -33,3 +33,4 @@ diff expected whole
 
 head -n 360000 roast.csv | "$PROGRAM" --dry-end 150.1 --browning-end 197.1 > half 2> notes
 head -n 2 expected | diff - half
+grep -q 'found no dump' notes

@@ -371,3 +371,30 @@ test "wherever a recording ends, the note says what's missing, unless a bad line
     }
   })
 }
+
+// ## Saying when the roaster was ready
+
+// The door is opened at 6 s, and the beans go in at 30 s.
+const open_door: List<Int> = [200, 200, 170, 160, 160, 170, 185, 198, 200, 200, 200]
+  + [150, 120, 100, 98, 99, 104, 110, 130, 151, 160, 180, 197, 200, 205, 206, 180, 160]
+
+const open_door_events: List<Text> = [
+  "  0:43  turning point     99.0°  announced at 0:51\n",
+  "  0:57  end of drying    151.0°  announced at 1:00\n",
+  "  1:06  end of browning  197.0°  announced at 1:09\n",
+  "  1:15  dump             205.0°  announced at 1:21\n",
+]
+
+test "an open door before --from isn't taken for the beans going in" with scenarios {
+  with_tool(() => {
+    expect run_command("{thresholds} --from 27", input: every_3s(open_door))
+      == CommandResult { stdout: open_door_events.join("") }
+  })
+}
+
+test "--is-charged speaks of the first reading after --from" with scenarios {
+  with_tool(() => {
+    expect run_command("{thresholds} --from 37.5 --is-charged", input: every_3s(open_door[..21]))
+      == CommandResult { stdout: open_door_events[..2].join(""), stderr: no_dump_note }
+  })
+}

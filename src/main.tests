@@ -398,3 +398,23 @@ test "--is-charged speaks of the first reading after --from" with scenarios {
       == CommandResult { stdout: open_door_events[..2].join(""), stderr: no_dump_note }
   })
 }
+
+test "whatever comes before the start, the replay is that of the rest alone" (
+  seed: u64,
+  shows_curve: Bool,
+) with scenarios {
+  var rng = random.new(seed)
+  rest = copy ordinary_roast(4s)[rng.below(30)..]
+  from = rest[0].time - rng.between(0, 3) * 500ms
+  before = List.filled_by(rng.below(30), _ => if rng.chance(0.7) {
+    Reading { time: from - rng.between(1, 40) * 500ms, temperature: roast.Degrees(rng.below(300)) }
+  } else {
+    Reading { time: from + rng.between(-40, 40) * 500ms, temperature: -1 }
+  })
+
+  command = if shows_curve { "{thresholds} --curve" } else { "{thresholds}" }
+  with_tool(() => {
+    expect run_command("{command} --from {from.float_seconds()}", input: recorded(before + rest))
+      == run_command(command, input: recorded(rest))
+  })
+}

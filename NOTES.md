@@ -3,14 +3,13 @@
 ## Open questions
 - **What if the beans are dumped before a threshold is reached?** The dump is announced, and the thresholds that were missed never are. So "in order" allows a skipped event.
 - **What if the beans are dumped before the turning point?** That looks just like the fall after the beans go in, so no dump is announced. If the empty drum then heats up again, it gets a turning point and both thresholds. Should a turn that's too late or too cold be refused?
-- **How do we know that the beans went in?** The spec has no such event. The detector waits for a deep, sharp fall, unless it's told that they're already in. A sharp fall as deep as that while the empty drum preheats is taken for it: open the door so that 210° falls to 170° in 30 s, and all four events are wrong, with the beans going in announced as the dump. So is the dump in a recording that missed the beans going in. Should the caller be able to say when they go in? Today it can only start a new detector then.
 - **What if a recording starts after the turning point?** Told that the beans are in, the detector announces a false turning point at the start, and then any threshold that's already passed. The later events are right. Should it skip what it didn't see? Then the turning point wouldn't always be first.
 - **Should one wrong time end a roast?** Times are trusted. After one that's far in the future, the library refuses the readings that follow, and the command stops. The library could wait for a second reading to confirm a jump.
 
 ## Rules that must always hold
 1. An event that I've been told about is never changed or taken back.
 2. Replaying the start of a roast gives exactly the events that the whole roast had announced by then.
-3. One noisy reading is never mistaken for the turning point, a threshold or the dump. Nor is a dip before the beans go in taken for the turning point, or their going in for the dump, unless that dip is a sharp fall of 25° itself (see above).
+3. One noisy reading is never mistaken for the turning point, a threshold or the dump. Nor is a dip before the beans go in taken for the turning point, or their going in for the dump, unless that dip is a sharp fall of 25° itself, and the detector is given it.
 4. Each event comes at most once, and in order: turning point, end of drying, end of browning, dump. Only the dump can skip any. None is dated before the one that it follows, or after its own announcement.
 5. A reading that's refused changes nothing.
 6. Evidence is readings that agree for the whole of the hold, with no gap among them.
@@ -35,5 +34,7 @@
 - A row needs as many cells as the header, and only one column may be called `time` or `temperature`. A cell that begins with a quote runs to its closing quote, even on a later line.
 - The command notes the first of each run of unbelievable readings, with its line and temperature. Any believable reading ends a run, even one that's skipped for its time.
 - Any number outside the range is unbelievable, however large, even `inf`. A temperature of `NaN`, or a time that can't be read, is a bad line.
+- The beans are taken to go in at the first deep, sharp fall, unless the detector is told that they're in already. In a recording that missed their going in, that's the dump.
+- With `--from`, the replay begins with the first believable reading at or after that time. No reading before that one gets a note, even an unbelievable one at a later time. Once it has begun, a time before `--from` is an earlier time like any other.
 - The command stops at the first bad line, and the events that it has printed stand.
 - The command notes each gap on standard error, and says there if it found no turning point, or one but no dump, unless a bad line stopped it. It advises `--is-charged` only for a start during the beans' fall. No note changes the exit code.

@@ -20,6 +20,8 @@ A recording is CSV with a header, and the columns `time` (in seconds) and `tempe
 
 A row with the same time as the last reading that was used is skipped, and only the first such row in a recording gets a note on standard error. An earlier time is a bad line.
 
+`--from SECONDS` says when you were ready, as a number in the time column, which may be negative. The replay begins with the first believable reading at or after that time, and `--is-charged` speaks of that reading. Those before it are skipped in silence, in any order, though a bad line there still stops the command. Times stay on the recording's clock.
+
 `--curve` prints every reading with its rate of rise and phase instead. That takes a second or two for a roast at a hundred readings a second, and minutes at a thousand. `--help` lists the other settings. The exit code is 1 for a bad line, and 2 for a wrong option or a file that can't be read.
 
 ## The library
@@ -64,6 +66,10 @@ Evidence is always a *stretch*: the latest readings, at least two of them, over 
 - **A gap** is more than 15 s with no reading. Nothing is filled in. The stretch and the rate start afresh, and the phase is kept. For a log that was kept by hand, raise `--max-gap`.
 - **If the recording starts during the beans' fall,** pass `--is-charged` in case too little of the fall is in it. The first rise is then taken for the turning point, so that event is false if the recording starts before the fall or after the turn.
 - **A believable reading** is from `--min-temperature` (1°) to `--max-temperature` (600°), both included. Any other is left out as if it had never been sent, so it has no row in `--curve`, and a long run of them makes a gap. If your probe sends a number in that range when it fails, such as 32, narrow the range.
+
+## Limits
+
+- **An open door can pass for the beans going in.** If the empty drum falls sharply by 25° as it preheats, all four events are wrong, and the readings can't settle that. Give `--from` a time when the drum had recovered, at least a stretch before the beans went in. A caller of the library makes a new `Detector` when the roaster is ready, and gives it only the readings from then on.
 
 ## What's proved and what's tested
 

@@ -10,19 +10,26 @@ import ./roast/roast { Detector, Reading }
 data Options {
   file: cli.FileOrDash?,  // the recording, or else standard input
   curve: Bool,            // print every reading as CSV instead, with its rate of rise and phase
+  from: Seconds?,         // begin with the first believable reading at or after this time
   settings: roast.Settings,
 }
 
-Options is cli.Cli { file as "FILE" }
+Options is cli.Cli { file as "FILE", from as "--from SECONDS" }
+
+// A time as it's written in a recording.
+type Seconds = F64 where Duration.from_float_seconds(it) is not none, "is out of range"
 
 type Replay {
   detector: Detector,
   shows_curve: Bool,
+  waits_for: Duration?,        // The time given by --from, until a reading has been used.
   is_probe_out: Bool = false,  // The latest reading was unbelievable.
   has_repeated: Bool = false,  // Some row has been skipped for its time.
 }
 
 fn Replay.feed(edit self, reading: Reading, line_number: Int) {
+  if @waits_for is some(start) and reading.time < start { return }
+
   is_first = @detector.latest is none
   gap = @detector.gap_before(reading.time)
   announced = @detector.add(reading) catch e {
@@ -33,6 +40,7 @@ fn Replay.feed(edit self, reading: Reading, line_number: Int) {
     }
   }
 
+  @waits_for = none
   @is_probe_out = false
   if gap is some(wait) {
     Log.line("roast: no readings for {wait} before {reading.time} (see --max-gap)")
@@ -46,9 +54,9 @@ fn Replay.feed(edit self, reading: Reading, line_number: Int) {
   }
 }
 
-// Notes an unbelievable reading, if it's the first of a run.
+// Notes an unbelievable reading, if it's the first of a run and the replay has begun.
 fn Replay.leave_out(edit self, temperature: F64, line_number: Int) {
-  if replace(edit @is_probe_out, true) { return }
+  if @waits_for is not none or replace(edit @is_probe_out, true) { return }
   hint: LogLine = "see --min-temperature and --max-temperature"
   Log.line("roast: line {line_number}: {temperature}° isn't believable, so it's left out ({hint})")
 }
@@ -64,7 +72,14 @@ fn Replay.skip_repeat(edit self, time: Duration, line_number: Int) {
 
 fn main() -> u8 {
   options = cli.read<Options>("roast") catch e { return cli.report(e) }
-  var replay = Replay { detector: Detector(options.settings), shows_curve: options.curve }
+  var replay = Replay {
+    detector: Detector(options.settings),
+    shows_curve: options.curve,
+    waits_for: options.from.map(
+      seconds => Duration.from_float_seconds(seconds) else panic("Seconds is in range")
+    ),
+  }
+
   var parser = recording.Parser.new()
   {
     io.reader_or_stdin(options.file?.path()).each_line(line => {

@@ -166,6 +166,10 @@ test "wrong options and missing files exit with 2" with scenarios {
         stderr: "roast: the minimum temperature has to be below the maximum (see --help)\n",
       }
 
+    for from in ["soon", "30s", "NaN", "1e30"] {
+      expect run_command("roast.csv {thresholds} --from {from}").exit_code == 2
+    }
+
     expect run_command("roast.csv").exit_code == 2
   })
 }
@@ -416,5 +420,21 @@ test "whatever comes before the start, the replay is that of the rest alone" (
   with_tool(() => {
     expect run_command("{command} --from {from.float_seconds()}", input: recorded(before + rest))
       == run_command(command, input: recorded(rest))
+  })
+}
+
+test "a bad line before --from stops the replay, and so does an earlier time after it"
+    with scenarios {
+  with_tool(() => {
+    expect run_command("{thresholds} --from 5", input: "time,temperature\n1,hot\n5,200\n")
+      == CommandResult { exit_code: 1, stderr: "roast: line 2: temperature: must be a number\n" }
+
+    // The replay begins at line 4, and only then are there notes.
+    input = "time,temperature\n6,1e30\n4,200\n5,200\n6,-1\n4,200\n"
+    expect run_command("{thresholds} --from 5", input: input) == CommandResult {
+      exit_code: 1,
+      stderr: unbelievable_note(5, "-1")
+        + "roast: line 6: the time 4s isn't after the last one, 5s\n",
+    }
   })
 }

@@ -1,10 +1,7 @@
 # Notes
 
 ## Open questions
-- **What if the beans are dumped before a threshold is reached?** The dump is announced, and the thresholds that were missed never are. So "in order" allows a skipped event.
-- **What if the beans are dumped before the turning point?** That looks just like the fall after the beans go in, so no dump is announced. If the empty drum then heats up again, it gets a turning point and both thresholds. Should a turn that's too late or too cold be refused?
-- **What if a recording starts after the turning point?** Told that the beans are in, the detector announces a false turning point at the start, and then any threshold that's already passed. The later events are right. Should it skip what it didn't see? Then the turning point wouldn't always be first.
-- **Should one wrong time end a roast?** Times are trusted. After one that's far in the future, the library refuses the readings that follow, and the command stops. The library could wait for a second reading to confirm a jump.
+- **Should a temperature of `NaN` be left out, as an unbelievable one is?** Some loggers write that for a failed probe. It's no temperature, above the range or below it, so it's still a bad line and stops the command.
 
 ## Rules that must always hold
 1. An event that I've been told about is never changed or taken back.
@@ -27,6 +24,10 @@
 - A dump in a gap is dated just before it. If slow cooling explains what was lost in the gap, the dump is dated just after it, or missed if the fall is over.
 - Noise that gets into every stretch holds events back for as long as it lasts, and one that's over by then is missed.
 - A rise of 2° that lasts the hold is the turning point, even partway down the beans' fall. The rest of that fall is then the dump.
+- An early dump skips the thresholds that weren't reached, and they're never announced.
+- A dump before the turning point isn't announced, and no turn is refused as too late or too cold. So if the empty drum heats up again, it gets a turning point and both thresholds.
+- Told that the beans are in when the readings start after the turn, the detector announces a false turning point at the start, and then any threshold that's already passed. The later events are right.
+- The times of believable readings are trusted, even one far in the future. The library refuses the earlier ones that follow it, and the command stops at the first.
 - A detector follows one batch. After the dump it announces nothing, but still gives the rate of rise.
 - There's no rate of rise until the readings cover the smoothing time with one to spare at each end, at first and after a gap.
 - The threshold for drying has to be below the one for browning, and the minimum temperature below the maximum.

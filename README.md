@@ -64,16 +64,21 @@ Evidence is always a *stretch*: the latest readings, at least two of them, over 
 - **A sharp fall** is what's lost beyond 15° a minute, so a roast that stalls or cools slowly isn't taken for a dump.
 - **The rate of rise** is the slope of a least-squares line through 30 s of readings, each replaced by the median of itself and its neighbors. So the line ends one reading before the newest. Events don't wait for it.
 - **A gap** is more than 15 s with no reading. Nothing is filled in. The stretch and the rate start afresh, and the phase is kept. For a log that was kept by hand, raise `--max-gap`.
-- **If the recording starts during the beans' fall,** pass `--is-charged` in case too little of the fall is in it. The first rise is then taken for the turning point, so that event is false if the recording starts before the fall or after the turn.
+- **If the recording starts during the beans' fall,** pass `--is-charged` in case too little of the fall is in it. The first rise is then taken for the turning point.
 - **A believable reading** is from `--min-temperature` (1°) to `--max-temperature` (600°), both included. Any other is left out as if it had never been sent, so it has no row in `--curve`, and a long run of them makes a gap. If your probe sends a number in that range when it fails, such as 32, narrow the range.
 
 ## Limits
 
 - **An open door can pass for the beans going in.** If the empty drum falls sharply by 25° as it preheats, all four events are wrong, and the readings can't settle that. Give `--from` a time when the drum had recovered, at least a stretch before the beans went in. A caller of the library makes a new `Detector` when the roaster is ready, and gives it only the readings from then on.
+- **An early dump** skips the thresholds that weren't reached.
+- **A dump before the turning point** isn't announced, and no turn is refused as too late or too cold. So the empty drum gets a turning point if it heats up again.
+- **A bounce of 2° that lasts the hold** is the turning point, even partway down the beans' fall. The rest of that fall is then the dump.
+- **`--is-charged` on a start after the turn** gives a false turning point. So does a start before the fall, if the drum is warming.
+- **Times are trusted,** even one far in the future. The readings that follow it are then out of order.
 
 ## What's proved and what's tested
 
-Proved of the library, for any readings and settings:
+Proved of the library, for any readings and settings. Stretches, gaps and rates are made of just the readings that weren't refused.
 - **Events are final.** An announced event is never changed or removed. Wherever you stop a roast, its events are exactly those that the whole roast had announced by then.
 - **They're in order.** Each comes at most once. The turning point is first, and browning never ends unless drying has. No event is dated before the one that it follows, and each is dated before its own announcement.
 - **They rest on evidence.** Each event, and the beans going in, has the stretches that the table asks for, from its own phase. Those last the hold and have no gap, so a shorter burst of noise is never a whole stretch. No stretch from the beans going in to the turning point's announcement was lower than the turning point.
@@ -85,13 +90,13 @@ Proved of the library, for any readings and settings:
 - There's a rate of rise exactly when the latest readings have no gap, and cover the smoothing time with one to spare at each end.
 - Adding a reading and asking for the rate of rise never panic.
 
-The proofs stop at the readings. They don't say that a sharp fall really was the beans going in or being dumped, or that noise leaves any clean stretch.
+The proofs stop at the readings. They don't say that a sharp fall really was the beans going in or being dumped, that a believable reading is true, or that noise leaves any clean stretch.
 
 Only tested:
 - The events' exact times, and the exact temperatures of the thresholds and the dump. Each is proved to be dated within a stretch that confirms it, but not which stretch if several do, or where in it for the turning point. They're compared with a plain model on drawn readings, with ties and gaps.
 - That the default settings suit a roast. On made-up noisy roasts, each event has to be within 15 s of the truth. No recording from a real roaster has been tried.
 - The value of the rate of rise. It's compared with a plain model after every reading, at uneven times and across gaps, and with the true rate of the made-up roasts and of steady climbs, however their readings are spaced.
 - That the detector's memory doesn't grow with the roast.
-- All of the command.
+- All of the command, including its notes and which rows it skips for a repeated time or `--from`. Drawn recordings print the same events and curve with any rows sent again, and with any readings before the start.
 
 Checked at run time: that settings are valid, when they're made.

@@ -114,6 +114,36 @@ test "an early dump skips the thresholds for good, and a second batch is ignored
   expect kinds_in(readings) == [:turning_point, :dump]
 }
 
+// ## The limits that README.md gives
+
+test "an open door passes for the beans going in, unless the detector is made after it" {
+  readings = curve([(0, 200), (30, 200), (60, 160), (90, 200), (150, 200), (210, 90), (240, 100)])
+  expect kinds_in(readings) == EventKind.all
+  expect kinds_in(readings[120..]) == [:turning_point]
+}
+
+test "a dump before the turn isn't announced, and the reheating drum gets a turning point" {
+  expect kinds_in(curve([(0, 200), (30, 120), (60, 40), (900, 40), (1500, 200)]))
+    == [:turning_point, :dry_end, :browning_end]
+}
+
+test "a bounce in the beans' fall is the turning point, and the rest of the fall is the dump" {
+  readings = curve([(0, 200), (20, 130), (25, 130), (26, 132), (30, 132), (60, 90), (400, 200)])
+  expect kinds_in(readings) == [:turning_point, :dump]
+}
+
+test "saying that the beans are in after the turn gives a false turning point" {
+  readings = ordinary_roast().filter(reading => reading.time >= 200s)
+  expect events_in(readings, Settings { ..usual, is_charged: true }).map(event => event.time)
+    == [201.5s, 260s, 536s, 644s]
+}
+
+test "a time that's far in the future is trusted" {
+  var detector = detector_after(curve([(0, 200), (10, 190)]))
+  detector.add(Reading { time: 1000h, temperature: 189 })
+  expect detector.add(Reading { time: 12s, temperature: 188 }) fails OutOfOrder { .. }
+}
+
 // ## The rate of rise
 
 fn has_rate(readings: [Reading], expected: F64, tolerance: F64 = 1e-9) -> Bool {

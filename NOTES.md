@@ -1,9 +1,11 @@
 # Notes
 
 ## Open questions
-- **Should a temperature of `NaN` be left out, as an unbelievable one is?** Some loggers write that for a failed probe. It's no temperature, above the range or below it, so it's still a bad line and stops the command.
+None.
 
 ## Rules that must always hold
+In a day, the rules on events hold for each batch and its own readings.
+
 1. An event that I've been told about is never changed or taken back.
 2. Replaying the start of a roast gives exactly the events that the whole roast had announced by then.
 3. One noisy reading is never mistaken for the turning point, a threshold or the dump. Nor is a dip before the beans go in taken for the turning point, or their going in for the dump, unless that dip is a sharp fall of 25° itself, and the detector is given it.
@@ -14,6 +16,9 @@
 8. An ordinary roast gets all four events, close to when they really happened.
 9. Unbelievable readings, however many and wherever they come, change nothing: events, rates and phases are exactly those of the same roast without them.
 10. Sending any row twice in a row changes no event, so a noisy reading never confirms itself.
+11. No batch affects another: each gets exactly the events and summary, apart from its number, that its own readings would get alone.
+12. In every summary the three lengths add up to the total, and any shares to exactly 100.0.
+13. Stop a day anywhere, and its events and summaries are exactly those that the whole day had given by then.
 
 ## Other rules
 - A reading announces at most one event. If several are due, as when the turning point is above a threshold, they come with the readings that follow.
@@ -28,14 +33,19 @@
 - A dump before the turning point isn't announced, and no turn is refused as too late or too cold. So if the empty drum heats up again, it gets a turning point and both thresholds.
 - Told that the beans are in when the readings start after the turn, the detector announces a false turning point at the start, and then any threshold that's already passed. The later events are right.
 - The times of believable readings are trusted, even one far in the future. The library refuses the earlier ones that follow it, and the command stops at the first.
-- A detector follows one batch. After the dump it announces nothing, but still gives the rate of rise.
+- Unless it's told to follow a day, a detector follows one batch. After the dump it announces nothing, but still gives the rate of rise.
+- In a day, the next batch begins with the first reading used that's at least the rest after the dump was announced. It begins in preheating, whatever `--is-charged` says, and no earlier reading is evidence for it. `--rest` does nothing without `--day`.
+- The rate of rise, gaps, and the rules on unbelievable, repeated and earlier readings run on unbroken between batches. So a whole day gets one note for its repeated times.
+- A detector's events, charge and summary are those of its current batch, and it forgets them when the next begins.
+- The charge is dated as a dump is, even in a gap. If the beans were in already, it has the time of the first reading used, and no temperature.
+- A summary cuts each event's time since the charge to whole seconds, and takes its lengths and shares from those. A batch with no dump has no summary, and with no rows `--summary` prints no header.
 - There's no rate of rise until the readings cover the smoothing time with one to spare at each end, at first and after a gap.
 - The threshold for drying has to be below the one for browning, and the minimum temperature below the maximum.
 - The command rounds temperatures to a thousandth of a degree, ignores other columns, and skips blank lines and rows with an empty temperature.
 - A row needs as many cells as the header, and only one column may be called `time` or `temperature`. A cell that begins with a quote runs to its closing quote, even on a later line.
 - The command notes the first of each run of unbelievable readings, with its line and temperature. Any believable reading ends a run, even one that's skipped for its time.
-- Any number outside the range is unbelievable, however large, even `inf`. A temperature of `NaN`, or a time that can't be read, is a bad line.
+- Any number outside the range is unbelievable, however large, even `inf`. So is `NaN`, in any letter case and with or without a sign. A time that can't be read is a bad line, whatever its temperature.
 - The beans are taken to go in at the first deep, sharp fall, unless the detector is told that they're in already. In a recording that missed their going in, that's the dump.
 - With `--from`, the replay begins with the first believable reading at or after that time. No reading before that one gets a note, even an unbelievable one at a later time. Once it has begun, a time before `--from` is an earlier time like any other.
 - The command stops at the first bad line, and the events that it has printed stand.
-- The command notes each gap on standard error, and says there if it found no turning point, or one but no dump, unless a bad line stopped it. It advises `--is-charged` only for a start during the beans' fall. No note changes the exit code.
+- The command notes each gap on standard error, and says there if the whole recording has no turning point, or its last batch has one but no dump, unless a bad line stopped it. It advises `--is-charged` only for a start during the beans' fall. No note changes the exit code.

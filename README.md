@@ -65,7 +65,7 @@ Evidence is always a *stretch*: the latest readings, at least two of them, over 
 - **The rate of rise** is the slope of a least-squares line through 30 s of readings, each replaced by the median of itself and its neighbors. So the line ends one reading before the newest. Events don't wait for it.
 - **A gap** is more than 15 s with no reading. Nothing is filled in. The stretch and the rate start afresh, and the phase is kept. For a log that was kept by hand, raise `--max-gap`.
 - **If the recording starts during the beans' fall,** pass `--is-charged` in case too little of the fall is in it. The first rise is then taken for the turning point.
-- **A believable reading** is from `--min-temperature` (1°) to `--max-temperature` (600°), both included. Any other is left out as if it had never been sent, so it has no row in `--curve`, and a long run of them makes a gap. If your probe sends a number in that range when it fails, such as 32, narrow the range.
+- **A believable reading** is from `--min-temperature` (1°) to `--max-temperature` (600°), both included. Any other, including `NaN`, is left out as if it had never been sent, so it has no row in `--curve`, and a long run of them makes a gap. If your probe sends a number in that range when it fails, such as 32, narrow the range.
 
 ## Limits
 

@@ -268,6 +268,27 @@ test "a temperature that's too large to hold is left out like any other" with sc
   })
 }
 
+// The beans go in at 3 s, and the dump is announced by the last reading, at 54 s.
+const short_roast: List<Int> = [
+  200, 200, 150, 120, 100, 98, 99, 104, 110, 130, 151, 160, 180, 197, 200, 205, 206, 180, 160,
+]
+
+const short_roast_events: List<Text> = [
+  "  0:16  turning point     99.0°  announced at 0:24\n",
+  "  0:30  end of drying    151.0°  announced at 0:33\n",
+  "  0:39  end of browning  197.0°  announced at 0:42\n",
+  "  0:48  dump             205.0°  announced at 0:54\n",
+]
+
+test "NaN is left out like an unbelievable temperature, however it's written" with scenarios {
+  with_tool(() => {
+    nan = each("NaN", "nan", "NAN", "nAn", "-nan")
+    input = every_3s(short_roast).replace("\n27,", "\n25,{nan}\n26,nan\n27,")
+    expect run_command(thresholds, input: input)
+      == CommandResult { stdout: short_roast_events.join(""), stderr: unbelievable_note(11, "NaN") }
+  })
+}
+
 // ## Repeated times
 
 fn repeated_note(line_number: Int, time: Duration) -> Text {

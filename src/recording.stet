@@ -10,7 +10,8 @@ Row is csv.Csv
 // A line of the recording can't be used.
 pub data BadLine { message: Text }
 
-// A row's temperature is too far from zero to be held, and so is outside any believable range.
+// A row's temperature is NaN, or too far from zero to be held, and so isn't in any believable
+// range.
 pub data OffScale { temperature: F64 }
 
 pub unique type Parser { rows: csv.LineReader }
@@ -68,7 +69,6 @@ fn Parser.column(self, wanted: Str) -> ignorable Size {
 
 fn Row.reading(self) -> Reading {
   time = Duration.from_float_seconds(@time) else fail BadLine { message: "time: is out of range" }
-  if @temperature.is_nan() { fail BadLine { message: "temperature: is out of range" } }
   temperature = Degrees.from_float(@temperature, :half_even)
     else fail OffScale { temperature: @temperature }
   Reading { time, temperature }

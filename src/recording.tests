@@ -103,7 +103,7 @@ test complaint {
   "0,200\n1,199\n"              => "time: there's no column with this name"
   "time,bt\n1,199\n"            => "temperature: there's no column with this name"
   "time,temperature\n1,hot\n"   => "temperature: must be a number"
-  "time,temperature\n1,NaN\n"   => "temperature: is out of range"
+  "time,temperature\nNaN,NaN\n" => "time: is out of range"
   "time,temperature\n,90\n"     => "time: is empty, but must be a number"
   "time,temperature\n1,90,5\n"  => "a row has a different number of cells than the header"
   "time,temperature\n1,\"90\n"  => "a quote isn't closed"
@@ -111,3 +111,4 @@ test complaint {
 }
 
 expect readings_in("time,temperature\n1,1e30\n") fails OffScale { .. }
+expect readings_in("time,temperature\n1,NaN\n") fails OffScale { .. }

@@ -1,10 +1,10 @@
 // Says that the detector never stays silent. Wherever the readings hold evidence for the next
 // event, it was announced by the time that evidence ended.
-import ./evidence { Fall, are_beans_in_by, is_evidence, shows_fall, shows_rise }
+import ./evidence { are_beans_in_by, is_evidence, shows_fall, shows_rise }
 import ./phases { Event }
 import ./readings { Reading }
 import ./settings { Settings }
-import ./stretches { Stretch }
+import ./stretches { Fall, Stretch }
 
 // `charge` is the fall that the detector took for the beans going in, and no such fall ended
 // sooner.

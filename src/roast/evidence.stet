@@ -1,10 +1,10 @@
 // Says what counts as evidence for each event. It's written apart from the code that decides, and
 // shares no arithmetic with it.
 import ./noise { is_sharp_fall }
-import ./phases { Event }
+import ./phases { Charge, Event }
 import ./readings { Degrees, Reading, has_no_gap }
 import ./settings { Settings }
-import ./stretches { Stretch }
+import ./stretches { Fall, Stretch }
 
 // Two or more of the readings in a row, which last the hold and have no gap among them.
 internal spec fn is_evidence(stretch: Stretch, seen: [Reading], settings: Settings) -> Bool {
@@ -32,13 +32,25 @@ internal spec fn shows_fall(from: Stretch, to: Stretch, fall: Degrees, drift: De
     )
 }
 
-internal spec data Fall { from: Stretch, to: Stretch }
-
 // This fall is evidence that the beans went in.
 internal spec fn is_charge(fall: Fall, seen: [Reading], settings: Settings) -> Bool {
   is_evidence(fall.from, seen, settings)
     and is_evidence(fall.to, seen, settings)
     and shows_fall(fall.from, fall.to, settings.charge_fall, settings.drift)
+}
+
+// The charge takes its time and temperature from the start of such a fall, unless the beans were in
+// already.
+internal spec fn confirms_charge(charge: Charge, seen: [Reading], settings: Settings) -> Bool {
+  if settings.is_charged {
+    charge.time == seen.first()?.time and charge.temperature is none
+  } else {
+    any fall: Fall {
+      is_charge(fall, seen, settings)
+        and charge.time == fall.from.last.time
+        and charge.temperature == fall.from.low
+    }
+  }
 }
 
 // `charge` is the fall that showed the beans going in, if there has been one.

@@ -1,10 +1,10 @@
 // Steps in the proof of `Detector.add`. No rule is stated here.
-import ./evidence { Fall, confirms, is_charge, is_evidence }
+import ./evidence { confirms, is_charge, is_evidence }
 import ./noise { is_charge_shown_without, is_shown_without }
 import ./phases { Event }
 import ./readings { Reading, Window, is_in_order }
 import ./settings { Settings }
-import ./stretches { Stretch }
+import ./stretches { Fall, Stretch }
 
 // ## Stretches
 

@@ -1,8 +1,8 @@
 // Decides when one phase of a roast gives way to the next.
-import ./evidence { Fall, are_beans_in_by, is_charge, is_evidence }
+import ./evidence { are_beans_in_by, is_charge, is_evidence }
 import ./readings { Degrees, Reading }
 import ./settings { Settings }
-import ./stretches { Stretch }
+import ./stretches { Fall, Stretch }
 
 // `charging` is the fall from when the beans go in to the turning point.
 pub type Phase = preheating | charging | drying | browning | developing | cooling
@@ -18,12 +18,15 @@ pub table EventKind | begins: Phase {
 // An event happens at `time`, but it takes until the reading at `announced` to be sure of it.
 pub data Event { kind: EventKind, time: Duration, temperature: Degrees, announced: Duration }
 
+// When the beans went in. The temperature is unknown if they were in before the first reading.
+pub data Charge { time: Duration, temperature: Degrees? }
+
 // `mark` is the earlier stretch that new ones are compared with. While charging it's the lowest so
 // far, and otherwise it's the edge from which a sharp fall would be measured.
 internal type Tracker {
   pub readonly phase: Phase,
   pub readonly mark: Stretch? = none,
-  pub readonly charge: ProofOnly<Fall?> = proof_only(none),  // The beans going in, for the proofs.
+  pub readonly charge: Fall? = none,  // The fall that showed the beans going in.
 }
 
 internal fn Tracker.new(settings: Settings) -> Tracker {
@@ -75,7 +78,7 @@ internal fn Tracker.observe(edit self, settings: Settings, now: Stretch) -> Even
     @mark = if now.high < mark.high { now } else { mark }
   } else if @phase is :preheating
       and now.has_plunged_from(mark, settings.charge_fall, settings.drift) {
-    @charge = proof_only(Fall { from: mark, to: now })
+    @charge = Fall { from: mark, to: now }
     @begin(:charging, now)
   } else {
     @mark = if now.is_higher_edge_than(mark, settings.drift) { now } else { mark }

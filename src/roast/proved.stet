@@ -1,7 +1,7 @@
 // Rules about more than one call. Nothing runs these functions, which are here to be proved.
-import ./evidence { Fall, is_charge, is_evidence, shows_fall, shows_rise }
+import ./evidence { is_charge, is_evidence, shows_fall, shows_rise }
 import ./roast { Degrees, Detector, Reading, Settings }
-import ./stretches { Stretch }
+import ./stretches { Fall, Stretch }
 
 // Stop a roast anywhere, and its events are exactly those that the whole roast had announced by
 // then, whatever readings come later. That includes readings that are refused.

@@ -20,6 +20,7 @@ pub type Settings = settings.Settings
 pub type Phase = phases.Phase
 pub type EventKind = phases.EventKind
 pub type Event = phases.Event
+pub type Charge = phases.Charge
 
 // A reading wasn't later than the one before it. Even an equal time is refused, since a noisy
 // reading that was sent twice would otherwise confirm itself.
@@ -41,6 +42,7 @@ pub type Detector {
   pub readonly settings: Settings,
   pub readonly events: List<Event> = [],  // All that have been announced, oldest first.
   pub readonly latest: Duration? = none,  // The time of the newest reading.
+  began: Duration? = none,                // The time of the first.
   evidence: Window,                       // The readings that make up the newest stretch.
   trend: Window,                          // The readings that the rate of rise is taken from.
   tracker: Tracker,
@@ -92,6 +94,7 @@ pub type Detector {
   claim every event in @events { @latest is some(latest) and event.announced <= latest }
   claim every reading in @seen { @latest is some(latest) and reading.time <= latest }
   claim @latest == @seen.last()?.time, is_in_order(@seen), @tracker.follows(@seen, @settings)
+  claim @began == @seen.first()?.time
   claim @tracker.has_best_mark(@seen, @settings, @events)
   claim @evidence.margin == 0, @evidence.span == @settings.hold
   claim @evidence.follows(@seen, @settings.max_gap)
@@ -175,6 +178,7 @@ pub fn Detector.add(edit self, reading: Reading) -> ignorable Event?
   }
 
   proof lemmas.evidence_is_kept(@seen, reading, @settings)
+  @began = @began else reading.time
   @latest = reading.time
   @seen = proof_only(@seen + [reading])
   @trend.push(reading)
@@ -207,6 +211,21 @@ pub fn Detector.rate_of_rise(self) -> F64? {
     == any start in 0..@seen.size { rate.can_start_at(start, @seen, @settings) }
 
   if @trend.is_full() { rate.degrees_per_minute(@trend.readings()) } else { none }
+}
+
+// When the beans went in, or none until that's known. It's dated as a dump is, by the last stretch
+// before its fall. If they were in from the start, it has the time of the first reading.
+pub fn Detector.charge(self) -> Charge? {
+  claim never panics
+  claim (result is none) == (@phase() is :preheating or @seen.is_empty())
+  claim if result is some(charge) {
+    evidence.confirms_charge(charge, @seen, @settings)
+      and every event in @events { charge.time <= event.time }
+  }
+
+  if @settings.is_charged { return Charge { time: try @began, temperature: none } }
+  edge = (try @tracker.charge).from
+  Charge { time: edge.last.time, temperature: edge.low }
 }
 
 // The phase as far as it has been confirmed, which is a little behind the roast itself.

@@ -40,6 +40,27 @@ test "the phases follow one another" {
   expect seen == Phase.all
 }
 
+// ## The charge
+
+test "the charge is dated by the last stretch before its fall, once the beans are known to be in" {
+  var detector = Detector(usual)
+  for reading in curve([(-30, 197), (0, 200), (60, 90), (600, 210), (660, 120)]) {
+    detector.add(reading)
+    expect detector.charge()
+      == if reading.time < 20s { none } else { Charge { time: 0s, temperature: 199.7 } }
+  }
+}
+
+test "beans that were in already are charged at the first reading that's used" {
+  var detector = Detector(Settings { ..usual, is_charged: true })
+  expect detector.add(Reading { time: 0s, temperature: 10_000 }) fails Unbelievable { .. }
+  expect detector.charge() is none
+  for reading in ordinary_roast()[40..] {
+    detector.add(reading)
+    expect detector.charge() == Charge { time: 10s, temperature: none }
+  }
+}
+
 // ## The turning point
 
 test "a flat bottom is dated where the fall stopped" {

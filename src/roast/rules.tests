@@ -2,7 +2,7 @@
 import math { pi }
 import random
 import ./curves { with_noise_at }
-import ./roast { Degrees, Detector, Event, EventKind, Reading, Settings }
+import ./roast { Charge, Degrees, Detector, Event, EventKind, Reading, Settings }
 
 fn events_in(readings: [Reading], settings: Settings) -> List<Event> {
   var detector = Detector(settings), announced = List<Event>()
@@ -159,6 +159,23 @@ fn excess_fall(from: Run, to: Run, settings: Settings) -> F64 {
     - F64(settings.drift) * (to.end() - from.start()).float_seconds() / 60.0
 }
 
+// The charge is dated from the highest edge of the first sharp fall.
+fn model_charge(readings: [Reading], settings: Settings) -> Charge? {
+  if settings.is_charged {
+    return Charge { time: (try readings.first()).time, temperature: none }
+  }
+
+  runs = runs_in(readings, settings)
+  for i, now in runs {
+    edge = runs[..i].reversed().max_by(run => excess_fall(run, now, settings)) else now
+    if excess_fall(edge, now, settings) >= F64(settings.charge_fall) {
+      return Charge { time: edge.end(), temperature: edge.low() }
+    }
+  }
+
+  none
+}
+
 fn model_events(readings: [Reading], settings: Settings) -> List<Event> {
   runs = runs_in(readings, settings)
   var events = List<Event>(), is_charged = settings.is_charged, phase_start = 0
@@ -202,6 +219,13 @@ test "the detector agrees with the plain model" (seed: u64) {
 test "it agrees at uneven times too" (seed: u64) {
   (settings, readings) = uneven_roast(seed)
   expect events_in(readings, settings) == model_events(readings, settings)
+}
+
+test "the charge agrees with the plain model" (seed: u64, is_uneven: Bool) {
+  (settings, readings) = if is_uneven { uneven_roast(seed) } else { wild_roast(seed) }
+  var detector = Detector(settings)
+  for reading in readings { detector.add(reading) }
+  expect detector.charge() == model_charge(readings, settings)
 }
 
 // The model's tests would say little if the walks stopped reaching some event.

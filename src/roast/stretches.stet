@@ -5,6 +5,8 @@ import ./readings { Degrees, Reading }
 // Two or more readings in a row, all of which lie between `low` and `high`.
 internal data Stretch { first: Reading, last: Reading, low: Degrees, high: Degrees }
 
+internal data Fall { from: Stretch, to: Stretch }
+
 // The stretch begins and ends with readings that were seen, and its bounds hold for all in between.
 internal spec fn Stretch.is_part_of(self, seen: [Reading]) -> Bool {
   @first.time < @last.time and seen.has(@first) and seen.has(@last) and every reading in seen {

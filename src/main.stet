@@ -46,10 +46,13 @@ fn Replay.feed(edit self, reading: Reading, line_number: Int) {
     Log.line("roast: no readings for {wait} before {reading.time} (see --max-gap)")
   }
 
+  is_day = @detector.settings.is_day
   if @shows_curve {
-    if is_first { Console.print(report.curve_header) }
-    Console.print(report.curve_row(reading, @detector.rate_of_rise(), @detector.phase()))
+    if is_first { Console.print(report.curve_header(is_day)) }
+    batch = if is_day { @detector.batch } else { none }
+    Console.print(report.curve_row(reading, @detector.rate_of_rise(), @detector.phase(), batch))
   } else if announced is some(event) {
+    if is_day and event.kind is :turning_point { Console.print(report.batch_line(@detector.batch)) }
     Console.print(report.event_line(event))
   }
 }
@@ -101,11 +104,14 @@ fn main() -> u8 {
     }
   }
 
-  if replay.detector.events.is_empty() {
-    hint: LogLine = "if the replay starts during the beans' fall, see --is-charged"
-    Log.line("roast: found no turning point ({hint})")
-  } else if replay.detector.phase() is not :cooling {
-    Log.line("roast: found no dump")
+  match replay.detector.phase() {
+    :preheating | :charging if replay.detector.batch == 1 => {
+      hint: LogLine = "if the replay starts during the beans' fall, see --is-charged"
+      Log.line("roast: found no turning point ({hint})")
+    }
+    :preheating | :charging => {}  // A last batch with no turning point is the drum cooling off.
+    :drying | :browning | :developing => Log.line("roast: found no dump")
+    :cooling => {}
   }
 
   0

@@ -459,3 +459,102 @@ test "a bad line before --from stops the replay, and so does an earlier time aft
     }
   })
 }
+
+// ## A day
+
+// The drum heats up again after the short roast. The rest is over at 114 s.
+fn two_batches() -> Text {
+  every_3s(short_roast)
+    + "64,130\n74,120\n84,140\n94,165\n104,190\n114,195\n117,196\n120,160\n123,130\n126,105\n"
+    + "129,101\n132,102\n135,106\n138,112\n141,135\n144,152\n147,158\n150,170\n153,185\n156,198\n"
+    + "159,202\n162,207\n165,208\n168,185\n171,165\n181,150\n191,140\n201,135\n211,133\n221,131\n"
+    + "231,130\n241,129\n251,128\n"
+}
+
+test "--day numbers each batch, and the drum cooling off at the end gets no note" with scenarios {
+  with_tool(() => {
+    expect run_command("{thresholds} --day", input: two_batches()) == CommandResult {
+      stdout: [
+        "batch 1\n",
+        short_roast_events.join(""),
+        "batch 2\n",
+        "  2:10  turning point    102.0°  announced at 2:18\n",
+        "  2:24  end of drying    152.0°  announced at 2:27\n",
+        "  2:36  end of browning  198.0°  announced at 2:39\n",
+        "  2:45  dump             207.0°  announced at 2:51\n",
+      ].join(""),
+    }
+
+    expect run_command("{thresholds} --rest 5s", input: two_batches())
+      == CommandResult { stdout: short_roast_events.join("") }
+    expect run_command("{thresholds} --day --rest 0s", input: two_batches()) == CommandResult {
+      exit_code: 2,
+      stderr: "roast: --rest: has to be longer than 0s (see --help)\n",
+    }
+  })
+}
+
+test "a day's curve has the batch, and its rate runs on unbroken" with scenarios {
+  with_tool(() => {
+    input = every_3s([200, 200, 150, 120, 100, 100, 105, 110, 115, 100, 90, 96, 120])
+      + "36,60\n39,140\n42,160\n45,160\n48,120\n51,100\n"
+    expect run_command("{thresholds} --day --curve --rest 6s --smoothing 6s", input: input)
+      == CommandResult {
+        stdout: """
+          time,temperature,rate_of_rise,phase,batch
+          0,200,,preheating,1
+          3,200,,preheating,1
+          6,150,,preheating,1
+          9,120,,charging,1
+          12,100,-800.0,charging,1
+          15,100,-500.0,charging,1
+          18,105,-200.0,charging,1
+          21,110,50.0,drying,1
+          24,115,100.0,drying,1
+          27,100,50.0,drying,1
+          30,90,-100.0,drying,1
+          33,96,-140.0,cooling,1
+          36,120,-40.0,cooling,1
+          39,140,240.0,preheating,2
+          42,160,440.0,preheating,2
+          45,160,400.0,preheating,2
+          48,120,200.0,preheating,2
+          51,100,-400.0,charging,2
+
+          """,
+        stderr: repeated_note(15, 36s),
+      }
+  })
+}
+
+test "gaps, repeats and earlier times are judged across the start of a batch" with scenarios {
+  with_tool(() => {
+    input = every_3s(short_roast) + "54,160\n114,-1\n120,195\n120,195\n119,195\n"
+    expect run_command("{thresholds} --day", input: input) == CommandResult {
+      exit_code: 1,
+      stdout: "batch 1\n" + short_roast_events.join(""),
+      stderr: repeated_note(21, 54s)
+        + unbelievable_note(22, "-1")
+        + "roast: no readings for 66s before 120s (see --max-gap)\n"
+        + "roast: line 25: the time 119s isn't after the last one, 120s\n",
+    }
+  })
+}
+
+test "wherever a day ends, the note speaks of its last batch" with scenarios {
+  lines = two_batches().lines().map(line => "{line}\n")
+  with_tool(() => {
+    for end in 1..=lines.size {
+      replayed = run_command("{thresholds} --day", input: lines[..end].join(""))
+      turns = replayed.stdout.count("turning point")
+      expect replayed.stderr
+        == if turns == 0 {
+          no_turn_note
+        } else if turns > replayed.stdout.count("dump") {
+          no_dump_note
+        } else {
+          ""
+        }
+    }
+  })
+}

@@ -7,12 +7,18 @@ pub fn event_line(event: Event) -> Text {
   "{time}  {title(event.kind).pad_end(15)} {temperature}°  announced at {clock(event.announced)}"
 }
 
-pub const curve_header = "time,temperature,rate_of_rise,phase"
+pub fn batch_line(batch: Int) -> Text { "batch {batch}" }
 
-pub fn curve_row(reading: Reading, rate_of_rise: F64?, phase: Phase) -> Text {
+pub fn curve_header(is_day: Bool) -> Text {
+  "time,temperature,rate_of_rise,phase{if is_day { ",batch" } else { "" }}"
+}
+
+// Only a day has a column for the batch.
+pub fn curve_row(reading: Reading, rate_of_rise: F64?, phase: Phase, batch: Int?) -> Text {
   temperature = reading.temperature.text().without_trailing_zeros()
   rate = if rate_of_rise is some(known) { known.to_fixed(1) } else { "" }
-  "{reading.time.float_seconds()},{temperature},{rate},{phase.name}"
+  row = "{reading.time.float_seconds()},{temperature},{rate},{phase.name}"
+  if batch is some(number) { "{row},{number}" } else { row }
 }
 
 table title(kind: EventKind) -> Str {

@@ -4,20 +4,24 @@ import ./roast { Degrees, Detector, Reading, Settings }
 import ./stretches { Fall, Stretch }
 
 // Stop a roast anywhere, and its events are exactly those that the whole roast had announced by
-// then, whatever readings come later. That includes readings that are refused.
+// then, whatever readings come later. That includes readings that are refused. In a day, the
+// detector keeps them until the next batch begins, and no later batch announces one any sooner.
 pub fn half_agrees_with_whole(half: Detector, later_readings: [Reading]) -> Bool {
   claim result
 
   stopped_at = half.latest else return half.events.is_empty()
-  var whole = copy half
+  var whole = copy half, told = copy half.events
   for reading in later_readings {
     invariant whole.latest is some(latest) and latest >= stopped_at
-    invariant whole.events.filter(event => event.announced <= stopped_at) == half.events
+    invariant told.filter(event => event.announced <= stopped_at) == half.events
+    invariant whole.batch > half.batch or whole.batch == half.batch and whole.events == told
 
-    _ = whole.add(reading) catch _ { none }
+    announced = whole.add(reading) catch _ { none }
+    if announced is some(event) { told.push(event) }
   }
 
-  whole.events.filter(event => event.announced <= stopped_at) == half.events
+  told.filter(event => event.announced <= stopped_at) == half.events
+    and (whole.batch > half.batch or whole.events == told)
 }
 
 // A roast leaves the detector just as it would have without its unbelievable readings. That goes
@@ -31,7 +35,9 @@ pub fn unbelievable_readings_change_nothing(
   settings = start.settings
   var given_all = copy start, spared = copy start
   for reading in readings {
-    invariant identical(given_all, spared) and spared.settings == settings
+    invariant identical(given_all, spared)
+    invariant spared.settings.min_temperature == settings.min_temperature
+    invariant spared.settings.max_temperature == settings.max_temperature
 
     _ = given_all.add(reading) catch _ { none }
     if settings.min_temperature <= reading.temperature <= settings.max_temperature {

@@ -37,18 +37,25 @@ Unbelievable is Shown {
   fn text(self) -> LogLine { "the temperature {@temperature} isn't believable" }
 }
 
-// Follows one roast.
+// Follows one batch, or a day of them if the settings say so. Only the time of the newest reading
+// and the rate of rise carry over from one batch to the next.
 pub type Detector {
-  pub readonly settings: Settings,
-  pub readonly events: List<Event> = [],  // All that have been announced, oldest first.
+  pub readonly settings: Settings,  // `is_charged` is cleared when the first batch is over.
+  pub readonly batch: Int = 1,
+  pub readonly events: List<Event> = [],  // All that this batch has announced, oldest first.
   pub readonly latest: Duration? = none,  // The time of the newest reading.
-  began: Duration? = none,                // The time of the first.
+  began: Duration? = none,                // The time of this batch's first.
   evidence: Window,                       // The readings that make up the newest stretch.
   trend: Window,                          // The readings that the rate of rise is taken from.
   tracker: Tracker,
-  // Every reading so far, for the proofs.
+  // Every reading of this batch, and of the whole day, for the proofs.
   pub readonly seen: ProofOnly<List<Reading>> = proof_only([]),
+  pub readonly history: ProofOnly<List<Reading>> = proof_only([]),
 }
+  // Only a day has later batches, and the beans are never in at the start of one.
+  claim @batch == 1 and @seen == @history
+    or @batch > 1 and @settings.is_day and not @settings.is_charged
+
   // Each event comes at most once, and in order.
   claim every i, earlier in @events {
     every j, later in @events {
@@ -78,6 +85,7 @@ pub type Detector {
 
   // What a failed probe sends is never evidence, and never an event's temperature.
   claim every reading in @seen { @settings.believes(reading.temperature) }
+  claim every reading in @history { @settings.believes(reading.temperature) }
   claim every event in @events { @settings.believes(event.temperature) }
 
   // Events rest on stretches that last the hold and have no gap.
@@ -94,12 +102,13 @@ pub type Detector {
   claim every event in @events { @latest is some(latest) and event.announced <= latest }
   claim every reading in @seen { @latest is some(latest) and reading.time <= latest }
   claim @latest == @seen.last()?.time, is_in_order(@seen), @tracker.follows(@seen, @settings)
+  claim @latest == @history.last()?.time
   claim @began == @seen.first()?.time
   claim @tracker.has_best_mark(@seen, @settings, @events)
   claim @evidence.margin == 0, @evidence.span == @settings.hold
   claim @evidence.follows(@seen, @settings.max_gap)
   claim @trend.margin == rate.margin, @trend.span == @settings.smoothing
-  claim @trend.follows(@seen, @settings.max_gap)
+  claim @trend.follows(@history, @settings.max_gap)
 
   // The next event is dated from the mark or from the newest stretch, so neither may reach back.
   claim if @tracker.mark is some(mark) {
@@ -112,6 +121,7 @@ pub type Detector {
 
 pub fn Detector.new(settings: Settings) -> Detector {
   claim result.events.is_empty() and result.latest is none and result.settings == settings
+  claim result.batch == 1
   claim result.seen.is_empty() and (result.phase() is :preheating) == not settings.is_charged
 
   Detector {
@@ -136,10 +146,29 @@ pub fn Detector.add(edit self, reading: Reading) -> ignorable Event?
   }
 
   claim if fails { identical(self, old self) }
-  claim if succeeds { @latest == reading.time and @settings == old @settings }
+  claim if succeeds {
+    @latest == reading.time and @history == old @history + [reading]
+  }
+
+  // In a day, the first reading that comes the rest after a dump's announcement begins a new batch.
+  spec begins_batch = (old @settings).is_day
+    and (old @events).last() is some(last)
+    and last.kind is :dump
+    and reading.time - last.announced >= (old @settings).rest
+  claim if succeeds {
+    if begins_batch {
+      @batch == old @batch + 1
+        and @settings == Settings { ..old @settings, is_charged: false }
+        and @seen == [reading]
+        and @phase() is :preheating
+        and result is none
+    } else {
+      @batch == old @batch and @settings == old @settings and @seen == old @seen + [reading]
+    }
+  }
 
   // What has been announced is final, and an event is announced by the reading that it names.
-  claim if succeeds {
+  claim if succeeds and not begins_batch {
     if result is some(event) {
       @events == old @events + [event] and event.announced == reading.time
     } else {
@@ -148,7 +177,6 @@ pub fn Detector.add(edit self, reading: Reading) -> ignorable Event?
   }
 
   // No one reading can cause an event, or pass for the beans going in.
-  claim if succeeds { @seen == old @seen + [reading] }
   claim if succeeds and result is some(event) {
     every doubted: Duration {
       noise.is_shown_without(doubted, @seen, @settings, old @events, event)
@@ -170,6 +198,16 @@ pub fn Detector.add(edit self, reading: Reading) -> ignorable Event?
     fail OutOfOrder { time: reading.time, latest }
   }
 
+  if @has_rested_by(reading.time) {
+    @batch += 1
+    @settings.is_charged = false
+    @events.clear()
+    @began = none
+    @evidence.clear()
+    @tracker = Tracker.new(@settings)
+    @seen = proof_only([])
+  }
+
   // A loose probe tends to misread just as it drops out and just as it comes back. Those readings
   // mustn't count as having agreed for the whole of the gap.
   if @gap_before(reading.time) is not none {
@@ -181,6 +219,7 @@ pub fn Detector.add(edit self, reading: Reading) -> ignorable Event?
   @began = @began else reading.time
   @latest = reading.time
   @seen = proof_only(@seen + [reading])
+  @history = proof_only(@history + [reading])
   @trend.push(reading)
   @evidence.push(reading)
   proof lemmas.window_is_shortest(@evidence, @seen, @settings)
@@ -197,6 +236,14 @@ pub fn Detector.add(edit self, reading: Reading) -> ignorable Event?
   event
 }
 
+// Would a reading at this time begin the next batch of a day?
+fn Detector.has_rested_by(self, time: Duration) -> Bool {
+  @settings.is_day
+    and @phase() is :cooling
+    and @events.last() is some(dump)
+    and time - dump.announced >= @settings.rest
+}
+
 // The length of the gap that a reading at this time would end, or none if there isn't one.
 pub fn Detector.gap_before(self, time: Duration) -> Duration? {
   wait = time - try @latest
@@ -208,7 +255,7 @@ pub fn Detector.gap_before(self, time: Duration) -> Duration? {
 pub fn Detector.rate_of_rise(self) -> F64? {
   claim never panics
   claim (result is not none)
-    == any start in 0..@seen.size { rate.can_start_at(start, @seen, @settings) }
+    == any start in 0..@history.size { rate.can_start_at(start, @history, @settings) }
 
   if @trend.is_full() { rate.degrees_per_minute(@trend.readings()) } else { none }
 }

@@ -283,3 +283,21 @@ test "a reading from 1 to 600 is believable, and any other is refused whatever i
   expect detector.add(wild) fails Unbelievable { .. }
   expect detector.latest == 1s
 }
+
+// ## A day
+
+const all_day = Settings { ..usual, is_day: true }
+
+// The ordinary roast's dump is announced at 656 s, and its readings end at 704 s.
+test "the next batch begins with the first reading that's used once the rest is over" {
+  var detector =
+    detector_after(ordinary_roast(), Settings { ..all_day, is_charged: each(false, true) })
+  detector.add(Reading { time: 715.999s, temperature: 130 })
+  expect detector.add(Reading { time: 716s, temperature: 10_000 }) fails Unbelievable { .. }
+  expect detector.batch == 1 and detector.phase() == :cooling
+
+  detector.add(Reading { time: each(716s, 1h), temperature: 130 })
+  expect detector.batch == 2 and detector.phase() == :preheating
+  expect detector.events == [] and detector.charge() is none
+  expect detector.add(Reading { time: 715s, temperature: 130 }) fails OutOfOrder { .. }
+}

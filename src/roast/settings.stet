@@ -9,6 +9,8 @@ pub data Settings {
   dry_end: Degrees,                // the temperature at which drying ends
   browning_end: Degrees,           // the temperature at which browning ends
   is_charged: Bool = false,        // the beans are already in at the first reading
+  is_day: Bool = false,            // follow one batch after another, and not just the first
+  rest: Interval = 60s,            // in a day, the wait from announcing a dump to the next batch
   smoothing: Interval = 30s,       // how far back the rate of rise looks
   hold: Interval = 3s,             // how long readings must agree to count as evidence
   max_gap: Interval = 15s,         // a longer wait between readings is a gap
@@ -28,4 +30,4 @@ internal spec fn Settings.believes(self, temperature: Degrees) -> Bool {
 }
 
 // A command can take these as its options, and the comments above are then their help.
-pub Settings is cli.Cli
+pub Settings is cli.Cli { is_day as "--day" }

@@ -12,7 +12,9 @@ import ./phases { Tracker }
 import ./rate
 import ./readings { Window, is_in_order }
 import ./settings
+import ./sheet
 import ./stretches { Stretch }
+import ./summary
 
 pub type Degrees = readings.Degrees
 pub type Reading = readings.Reading
@@ -21,6 +23,9 @@ pub type Phase = phases.Phase
 pub type EventKind = phases.EventKind
 pub type Event = phases.Event
 pub type Charge = phases.Charge
+pub type Summary = summary.Summary
+pub type Shares = summary.Shares
+pub type Percent = summary.Percent
 
 // A reading wasn't later than the one before it. Even an equal time is refused, since a noisy
 // reading that was sent twice would otherwise confirm itself.
@@ -273,6 +278,22 @@ pub fn Detector.charge(self) -> Charge? {
   if @settings.is_charged { return Charge { time: try @began, temperature: none } }
   edge = (try @tracker.charge).from
   Charge { time: edge.last.time, temperature: edge.low }
+}
+
+// The batch's row in the log sheet. It's there from the reading that announces the dump, until the
+// next batch begins.
+pub fn Detector.summary(self) -> Summary? {
+  claim never panics
+  claim (result is not none) == @events.any(event => event.kind is :dump)
+  claim if result is some(row) {
+    row.batch == @batch
+      and row.charge == @charge()
+      and sheet.matches_events(row, @events)
+      and sheet.has_true_shares(row)
+      and sheet.adds_up(row)
+  }
+
+  Summary.of(@batch, try @charge(), @events)
 }
 
 // The phase as far as it has been confirmed, which is a little behind the roast itself.

@@ -301,3 +301,33 @@ test "the next batch begins with the first reading that's used once the rest is 
   expect detector.events == [] and detector.charge() is none
   expect detector.add(Reading { time: 715s, temperature: 130 }) fails OutOfOrder { .. }
 }
+
+// ## The summary
+
+test "there's a summary from the dump's announcement until the next batch begins" {
+  expected = Summary {
+    batch: 1,
+    charge: Charge { time: 0s, temperature: 200 },
+    turn: 79s,
+    turn_temperature: 90.4,
+    drying: 260s,
+    browning: 276s,
+    developing: 108s,
+    total: 644s,
+    dump_temperature: 213.5,
+    shares: Shares { drying: 40.4, browning: 42.8, developing: 16.8 },
+  }
+
+  var detector = Detector(all_day)
+  for reading in ordinary_roast() + curve([(705, 130), (730, 130)]) {
+    detector.add(reading)
+    expect detector.summary() == if 656s <= reading.time < 716s { expected } else { none }
+  }
+}
+
+test "a batch that's over within a second has no shares" {
+  readings = curve([(0, 100), (2, 100), (4, 120), (6, 120), (8, 50)])
+    .map(reading => Reading { ..reading, time: reading.time / 10 })
+  detector = detector_after(readings, Settings { ..usual, is_charged: true, hold: 100ms })
+  expect detector.summary() is some(row) and row.total == 0s and row.shares is none
+}

@@ -10,18 +10,21 @@ import ./roast/roast { Detector, Reading }
 data Options {
   file: cli.FileOrDash?,  // the recording, or else standard input
   curve: Bool,            // print every reading as CSV instead, with its rate of rise and phase
+  summary: Bool,          // print CSV instead, with a row for each batch that was dumped
   from: Seconds?,         // begin with the first believable reading at or after this time
   settings: roast.Settings,
-}
+} where not (curve and summary), "--curve and --summary can't be given together"
 
 Options is cli.Cli { file as "FILE", from as "--from SECONDS" }
 
 // A time as it's written in a recording.
 type Seconds = F64 where Duration.from_float_seconds(it) is not none, "is out of range"
 
+type Output = events | curve | summary
+
 type Replay {
   detector: Detector,
-  shows_curve: Bool,
+  output: Output,
   waits_for: Duration?,        // The time given by --from, until a reading has been used.
   is_probe_out: Bool = false,  // The latest reading was unbelievable.
   has_repeated: Bool = false,  // Some row has been skipped for its time.
@@ -47,13 +50,23 @@ fn Replay.feed(edit self, reading: Reading, line_number: Int) {
   }
 
   is_day = @detector.settings.is_day
-  if @shows_curve {
-    if is_first { Console.print(report.curve_header(is_day)) }
-    batch = if is_day { @detector.batch } else { none }
-    Console.print(report.curve_row(reading, @detector.rate_of_rise(), @detector.phase(), batch))
-  } else if announced is some(event) {
-    if is_day and event.kind is :turning_point { Console.print(report.batch_line(@detector.batch)) }
-    Console.print(report.event_line(event))
+  match @output {
+    :events => if announced is some(event) {
+      if is_day and event.kind is :turning_point {
+        Console.print(report.batch_line(@detector.batch))
+      }
+
+      Console.print(report.event_line(event))
+    }
+    :curve => {
+      if is_first { Console.print(report.curve_header(is_day)) }
+      batch = if is_day { @detector.batch } else { none }
+      Console.print(report.curve_row(reading, @detector.rate_of_rise(), @detector.phase(), batch))
+    }
+    :summary => if announced is not none and @detector.summary() is some(summary) {
+      if summary.batch == 1 { Console.print(report.summary_header) }
+      Console.print(report.summary_row(summary))
+    }
   }
 }
 
@@ -77,7 +90,7 @@ fn main() -> u8 {
   options = cli.read<Options>("roast") catch e { return cli.report(e) }
   var replay = Replay {
     detector: Detector(options.settings),
-    shows_curve: options.curve,
+    output: if options.curve { :curve } else if options.summary { :summary } else { :events },
     waits_for: options.from.map(
       seconds => Duration.from_float_seconds(seconds) else panic("Seconds is in range")
     ),

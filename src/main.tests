@@ -177,11 +177,13 @@ test "wrong options and missing files exit with 2" with scenarios {
 // ## A failed probe
 
 // Writes a recording with a reading every 3 s.
-fn every_3s(temperatures: [Int]) -> Text {
-  recorded(List.filled_by(temperatures.size, i => Reading {
-    time: i * 3s,
+fn every_3s(temperatures: [Int]) -> Text { recorded(spaced(0s, 3s, temperatures)) }
+
+fn spaced(start: Duration, step: Duration, temperatures: [Int]) -> List<Reading> {
+  List.filled_by(temperatures.size, i => Reading {
+    time: start + i * step,
     temperature: roast.Degrees(temperatures[i]),
-  }))
+  })
 }
 
 fn unbelievable_note(line_number: Int, temperature: Str) -> Text {
@@ -556,5 +558,106 @@ test "wherever a day ends, the note speaks of its last batch" with scenarios {
           ""
         }
     }
+  })
+}
+
+// ## The summary
+
+fn log_sheet(batches: [Text]) -> Text {
+  "batch,charge,charge_temperature,turn,turn_temperature,drying,browning,developing,total,"
+    + "dump_temperature,drying_share,browning_share,developing_share\n"
+    + batches.map(row => "{row}\n").join("")
+}
+
+const short_roast_row: Text = "1,0:03,200.0,0:13,99.0,0:27,0:09,0:09,0:45,205.0,60.0,20.0,20.0"
+
+test "--summary prints a row for each batch of a day" with scenarios {
+  with_tool(() => {
+    expect run_command("{thresholds} --day --summary", input: two_batches()) == CommandResult {
+      stdout: log_sheet([
+        short_roast_row,
+        "2,1:57,195.0,0:13,102.0,0:27,0:12,0:09,0:48,207.0,56.3,25.0,18.7",
+      ]),
+    }
+  })
+}
+
+test "an early dump ends its phase, and a batch with no dump has no row" with scenarios {
+  with_tool(() => {
+    input = every_3s(
+      [190, 191, 150, 110, 100, 101, 104, 112, 140, 155, 165, 170, 171, 150, 130, 150]
+        + [185, 185, 140, 105, 96, 96, 99, 105, 120, 131, 132, 110, 100, 160]
+        + short_roast[..13]
+    )
+    expect run_command("{thresholds} --day --summary --rest 6s", input: input) == CommandResult {
+      stdout: log_sheet([
+        "1,0:03,190.0,0:10,101.0,0:24,0:09,0:00,0:33,170.0,72.7,27.3,0.0",
+        "2,0:51,185.0,0:10,96.0,0:27,0:00,0:00,0:27,131.0,100.0,0.0,0.0",
+      ]),
+      stderr: no_dump_note,
+    }
+  })
+}
+
+test "--from and --is-charged speak only of batch 1" with scenarios {
+  with_tool(() => {
+    input = every_3s([210, 209]) + rows(
+      spaced(
+        100.5s,
+        3.25s,
+        short_roast[3..]
+          + [170, 180, 186, 190, 195, 196, 160, 130, 105, 101, 102, 106, 112]
+          + [135, 152, 158, 170, 185, 198, 202, 207, 208, 185, 165],
+      )
+    )
+    command = "{thresholds} --day --summary --rest 5s --from 100 --is-charged"
+    expect run_command(command, input: input) == CommandResult {
+      stdout: log_sheet([
+        "1,1:40,,0:08,99.0,0:22,0:10,0:10,0:42,205.0,52.4,23.8,23.8",
+        "2,2:48,195.0,0:14,102.0,0:29,0:13,0:10,0:52,207.0,55.8,25.0,19.2",
+      ]),
+    }
+  })
+}
+
+test "without --day, only the first batch has a row" with scenarios {
+  with_tool(() => {
+    first = [200, 200, 140, 100, 100, 104, 152, 160, 170, 180, 190, 197, 200, 202, 204, 205, 206]
+    input = recorded(spaced(-66s, 3s, first + [180, 160] + List.filled(22, 170) + short_roast))
+    expect run_command("{thresholds} --summary", input: input) == CommandResult {
+      stdout: log_sheet(["1,-1:03,200.0,0:07,100.0,0:15,0:15,0:15,0:45,205.0,33.3,33.4,33.3"]),
+    }
+  })
+}
+
+test "a batch with no length has empty shares" with scenarios {
+  with_tool(() => {
+    input = recorded(spaced(0s, 10ms, short_roast))
+    expect run_command("{thresholds} --summary --hold 10ms", input: input).stdout
+      == log_sheet(["1,0:00,200.0,0:00,99.0,0:00,0:00,0:00,0:00,205.0,,,"])
+  })
+}
+
+test "the header and a row are printed as soon as the dump is announced, and no sooner"
+    with scenarios {
+  with_tool(() => {
+    process = start_command("{thresholds} --day --summary")
+    process.type_text(every_3s(short_roast[..18]))
+    expect not becomes_true(1s, () => process.stdout() != "")
+
+    process.type_text("54,160\n")
+    expect becomes_true(1s, () => process.stdout() == log_sheet([short_roast_row]))
+    process.close_input()
+    expect process.wait_for_exit(1m) == 0
+  })
+}
+
+test "--summary can't be given with --curve" with scenarios {
+  with_tool(() => {
+    expect run_command("{thresholds} --summary --curve", input: every_3s(short_roast))
+      == CommandResult {
+        exit_code: 2,
+        stderr: "roast: --curve and --summary can't be given together (see --help)\n",
+      }
   })
 }

@@ -1,5 +1,5 @@
 // Words what the command prints.
-import ./roast/roast { Degrees, Event, EventKind, Phase, Reading }
+import ./roast/roast { Degrees, Event, EventKind, Phase, Reading, Summary }
 
 pub fn event_line(event: Event) -> Text {
   time = clock(event.time).pad_start(6)
@@ -19,6 +19,30 @@ pub fn curve_row(reading: Reading, rate_of_rise: F64?, phase: Phase, batch: Int?
   rate = if rate_of_rise is some(known) { known.to_fixed(1) } else { "" }
   row = "{reading.time.float_seconds()},{temperature},{rate},{phase.name}"
   if batch is some(number) { "{row},{number}" } else { row }
+}
+
+pub const summary_header: Text = "batch,charge,charge_temperature,turn,turn_temperature,"
+  + "drying,browning,developing,total,dump_temperature,drying_share,browning_share,developing_share"
+
+pub fn summary_row(summary: Summary) -> Text {
+  cells: List<Text> = [
+    "{summary.batch}",
+    clock(summary.charge.time),
+    if summary.charge.temperature is some(known) { tenths(known) } else { "" },
+    clock(summary.turn),
+    tenths(summary.turn_temperature),
+    clock(summary.drying),
+    clock(summary.browning),
+    clock(summary.developing),
+    clock(summary.total),
+    tenths(summary.dump_temperature),
+    if summary.shares is some(shares) {
+      "{shares.drying},{shares.browning},{shares.developing}"
+    } else {
+      ",,"
+    },
+  ]
+  cells.join(",")
 }
 
 table title(kind: EventKind) -> Str {

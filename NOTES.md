@@ -39,6 +39,7 @@ In a day, the rules on events hold for each batch and its own readings.
 - A detector's events, charge and summary are those of its current batch, and it forgets them when the next begins.
 - The charge is dated as a dump is, even in a gap. If the beans were in already, it has the time of the first reading used, and no temperature.
 - A summary cuts each event's time since the charge to whole seconds, and takes its lengths and shares from those. A batch with no dump has no summary, and with no rows `--summary` prints no header.
+- A time since the charge stops at about 36,000 years, which is all that a `Duration` holds.
 - There's no rate of rise until the readings cover the smoothing time with one to spare at each end, at first and after a gap.
 - The threshold for drying has to be below the one for browning, and the minimum temperature below the maximum.
 - The command rounds temperatures to a thousandth of a degree, ignores other columns, and skips blank lines and rows with an empty temperature.

@@ -331,3 +331,15 @@ test "a batch that's over within a second has no shares" {
   detector = detector_after(readings, Settings { ..usual, is_charged: true, hold: 100ms })
   expect detector.summary() is some(row) and row.total == 0s and row.shares is none
 }
+
+test "a batch that's longer than a Duration can hold still adds up" {
+  readings = ordinary_roast().map(reading => Reading {
+    ..reading,
+    time: reading.time + (if reading.time < 400s { -1 } else { 1 }) * 1_000_000_000_000s,
+  })
+
+  expect detector_after(readings).summary() is some(row)
+    and [row.drying, row.developing, row.total] == [260s, 0s, 1_152_921_504_606s]
+    and row.drying + row.browning == row.total
+    and row.shares == Shares { drying: 0, browning: 100, developing: 0 }
+}

@@ -2,7 +2,10 @@
 import math { pi }
 import random
 import ./curves { with_noise_at }
-import ./roast { Charge, Degrees, Detector, Event, EventKind, Reading, Settings }
+import ./roast {
+  Charge, Degrees, Detector, Event, EventKind, OutOfOrder, Percent, Reading, Settings, Shares,
+  Summary, Unbelievable,
+}
 
 fn events_in(readings: [Reading], settings: Settings) -> List<Event> {
   var detector = Detector(settings), announced = List<Event>()
@@ -296,6 +299,161 @@ fn expect_model_rates(readings: [Reading], settings: Settings) {
 test "the rate of rise agrees with the plain model" (seed: u64) {
   (settings, readings) = uneven_roast(seed)
   expect_model_rates(readings, settings)
+}
+
+// ## Whole days
+
+// Four walks in a row, with a rest that may be shorter than the wait between readings.
+fn wild_day(seed: u64) -> (Settings, List<Reading>) {
+  var rng = random.new(seed), (settings, readings) = uneven_roast(seed)
+  for i in 1..4 {
+    (_, walk) = uneven_roast(seed +% u64(i))
+    shift = readings[readings.size - 1].time + rng.between(1, 12) * 250ms - walk[0].time
+    readings += walk.map(reading => Reading { ..reading, time: reading.time + shift })
+  }
+
+  (Settings { ..settings, is_day: true, rest: rng.between(1, 16) * 250ms }, readings)
+}
+
+// All that a caller has been told, with the batch of each reading and event.
+data Told {
+  batches: List<Int> = [],
+  events: List<(Int, Event)> = [],
+  summaries: List<Summary> = [],
+}
+
+fn told_by(readings: [Reading], settings: Settings) -> Told {
+  var detector = Detector(settings), told = Told {}
+  for reading in readings {
+    if detector.add(reading) is some(event) {
+      told.events.push((detector.batch, event))
+      if detector.summary() is some(summary) { told.summaries.push(summary) }
+    }
+
+    told.batches.push(detector.batch)
+  }
+
+  told
+}
+
+// Counts off the seconds one at a time, and gives each to the phase in which it ended.
+fn model_summary(batch: Int, readings: [Reading], settings: Settings) -> Summary? {
+  events = model_events(readings, settings)
+  dump = try events.first_where(event => event.kind == :dump)
+  charge = try model_charge(readings, settings)
+  var turn = 0s, lengths = [0s, 0s, 0s], total = 0s
+  while charge.time + total + 1s <= dump.time {
+    total += 1s
+    passed = events.count(event => event.time < charge.time + total)
+    if passed == 0 { turn = total }
+    lengths[max(passed - 1, 0)] += 1s
+  }
+
+  var shares: Shares? = none
+  if total > 0s {
+    [dried, browned] = [lengths[0], lengths[0] + lengths[1]].map(
+      end => Percent.units(
+        (1000.0 * end.float_seconds() / total.float_seconds()).round().to_int()
+          else panic("it's small")
+      )
+    ) else panic("there are two")
+    shares = Shares { drying: dried, browning: browned - dried, developing: 100 - browned }
+  }
+
+  Summary {
+    batch,
+    charge,
+    turn,
+    turn_temperature: events[0].temperature,
+    drying: lengths[0],
+    browning: lengths[1],
+    developing: lengths[2],
+    total,
+    dump_temperature: dump.temperature,
+    shares,
+  }
+}
+
+// Cuts the day into batches, and gives each one's readings to the model of a single roast.
+fn model_day(readings: [Reading], first_settings: Settings) -> Told {
+  var told = Told {}, settings = first_settings, batch = 1
+  while told.batches.size < readings.size {
+    var own = copy readings[told.batches.size..]
+    if model_events(own, settings).first_where(event => event.kind == :dump) is some(dump) {
+      own.retain(reading => reading.time < dump.announced + settings.rest)
+    }
+
+    told.batches += own.map(_ => batch)
+    told.events += model_events(own, settings).map(event => (batch, event))
+    if model_summary(batch, own, settings) is some(summary) { told.summaries.push(summary) }
+    settings.is_charged = false
+    batch += 1
+  }
+
+  told
+}
+
+test "a day agrees with the plain model" (seed: u64) {
+  (settings, readings) = wild_day(seed)
+  expect told_by(readings, settings) == model_day(readings, settings)
+}
+
+test "each batch gets the events and summary that its own readings would get alone" (seed: u64) {
+  (settings, readings) = wild_day(seed)
+  day = told_by(readings, settings)
+  for batch in Set.of(day.batches) {
+    start = day.batches.count(other => other < batch)
+    alone = told_by(readings[start..start + day.batches.count(other => other == batch)], Settings {
+      ..settings,
+      is_day: false,
+      is_charged: settings.is_charged and batch == 1,
+    })
+
+    expect day.events.filter(told => told.0 == batch) == alone.events.map(told => (batch, told.1))
+    expect day.summaries.filter(row => row.batch == batch)
+      == alone.summaries.map(row => Summary { ..row, batch })
+  }
+}
+
+test "stop a day anywhere, and it has told what the whole day had by then" (seed: u64) {
+  (settings, readings) = wild_day(seed)
+  whole = told_by(readings, settings)
+  for i, reading in readings {
+    part = told_by(readings[..i + 1], settings)
+    expect part.events == whole.events.filter(told => told.1.announced <= reading.time)
+    expect part.summaries == whole.summaries[..part.events.count(told => told.1.kind == :dump)]
+  }
+}
+
+test "a day's rate is unbroken, and no refused reading begins a batch" (seed: u64) {
+  (settings, readings) = wild_day(seed)
+  var day = Detector(settings), pestered = Detector(settings)
+  var single = Detector(Settings { ..settings, is_day: false })
+  for reading in readings {
+    single.add(reading)
+    expect pestered.add(reading) == day.add(reading)
+    expect pestered.add(reading) fails OutOfOrder { .. }
+    expect pestered.add(Reading { time: reading.time + 1h, temperature: 999 }) fails Unbelievable {
+      ..,
+    }
+
+    expect pestered.batch == day.batch and pestered.summary() == day.summary()
+    expect day.rate_of_rise() == single.rate_of_rise()
+  }
+}
+
+// Those tests would say little if the days stopped having later batches of every kind.
+test "the wild days have later batches that are dumped in each phase" {
+  var lengths = Set<Int>()
+  for seed in 0..50 {
+    (settings, readings) = wild_day(u64(seed))
+    day = told_by(readings, settings)
+    for row in day.summaries.filter(row => row.batch > 2) {
+      lengths.add(day.events.count(told => told.0 == row.batch))
+    }
+  }
+
+  expect lengths == Set.of([2, 3, 4])
 }
 
 // ## Smoothing

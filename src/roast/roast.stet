@@ -107,13 +107,16 @@ pub type Detector {
   claim every event in @events { @latest is some(latest) and event.announced <= latest }
   claim every reading in @seen { @latest is some(latest) and reading.time <= latest }
   claim @latest == @seen.last()?.time, is_in_order(@seen), @tracker.follows(@seen, @settings)
-  claim @latest == @history.last()?.time
+  claim @latest == @history.last()?.time, is_in_order(@history)
   claim @began == @seen.first()?.time
   claim @tracker.has_best_mark(@seen, @settings, @events)
   claim @evidence.margin == 0, @evidence.span == @settings.hold
   claim @evidence.follows(@seen, @settings.max_gap)
   claim @trend.margin == rate.margin, @trend.span == @settings.smoothing
   claim @trend.follows(@history, @settings.max_gap)
+
+  // Each batch takes some time, so their count can't overflow.
+  claim @batch == 1 or @latest is some(latest) and @batch <= latest.micros() + (1 << 60) + 1
 
   // The next event is dated from the mark or from the newest stretch, so neither may reach back.
   claim if @tracker.mark is some(mark) {
@@ -203,6 +206,7 @@ pub fn Detector.add(edit self, reading: Reading) -> ignorable Event?
     fail OutOfOrder { time: reading.time, latest }
   }
 
+  ends_gap = @gap_before(reading.time) is not none
   if @has_rested_by(reading.time) {
     @batch += 1
     @settings.is_charged = false
@@ -215,7 +219,7 @@ pub fn Detector.add(edit self, reading: Reading) -> ignorable Event?
 
   // A loose probe tends to misread just as it drops out and just as it comes back. Those readings
   // mustn't count as having agreed for the whole of the gap.
-  if @gap_before(reading.time) is not none {
+  if ends_gap {
     @evidence.clear()
     @trend.clear()
   }

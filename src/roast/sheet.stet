@@ -58,6 +58,6 @@ internal spec fn has_true_shares(summary: Summary) -> Bool {
 
 // `tenths` is the nearest tenth of a percent to `part / whole`, or the higher of two that are as
 // near.
-spec fn is_rounded(tenths: Int, part: Int, whole: Int) -> Bool {
+internal spec fn is_rounded(tenths: Int, part: Int, whole: Int) -> Bool {
   -whole < 2 * (tenths * whole - 1000 * part) <= whole
 }

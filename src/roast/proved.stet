@@ -1,6 +1,6 @@
 // Rules about more than one call. Nothing runs these functions, which are here to be proved.
 import ./evidence { is_charge, is_evidence, shows_fall, shows_rise }
-import ./roast { Degrees, Detector, Reading, Settings }
+import ./roast { Degrees, Detector, Reading, Settings, Summary }
 import ./stretches { Fall, Stretch }
 
 // Stop a roast anywhere, and its events are exactly those that the whole roast had announced by
@@ -22,6 +22,61 @@ pub fn half_agrees_with_whole(half: Detector, later_readings: [Reading]) -> Bool
 
   told.filter(event => event.announced <= stopped_at) == half.events
     and (whole.batch > half.batch or whole.events == told)
+}
+
+// Once a batch has a charge or a summary, no reading changes it, short of beginning the next batch.
+pub fn charge_and_summary_are_final(before: Detector, reading: Reading) -> Bool {
+  claim result
+
+  var after = copy before
+  _ = after.add(reading) catch _ { none }
+  after.batch > before.batch
+    or (before.charge() is none or after.charge() == before.charge())
+      and (before.summary() is none or after.summary() == before.summary())
+}
+
+// The first batch of a day gets just what its readings would get alone.
+pub fn first_batch_is_as_if_alone(settings: Settings, readings: [Reading]) -> Bool {
+  claim result
+
+  agree_until_next_batch(
+    Detector(settings),
+    Detector(Settings { ..settings, is_day: false }),
+    readings,
+  )
+}
+
+// So does any batch that `first` begins, whatever the day had been before it.
+pub fn later_batch_is_as_if_alone(before: Detector, first: Reading, readings: [Reading]) -> Bool {
+  claim result
+
+  var day = copy before
+  _ = day.add(first) catch _ { none }
+  if day.batch == before.batch { return true }
+
+  var alone = Detector(Settings { ..before.settings, is_day: false, is_charged: false })
+  _ = alone.add(first) catch _ { return false }
+  agree_until_next_batch(day, alone, readings)
+}
+
+// Gives the readings to both detectors, and compares them unless the day went on to another batch.
+fn agree_until_next_batch(take day: Detector, take alone: Detector, readings: [Reading]) -> Bool {
+  proved require day.is_in_step_with(alone) and not alone.settings.is_day
+  claim result
+
+  batch = day.batch
+  for reading in readings {
+    invariant day.is_in_step_with(alone) and not alone.settings.is_day and day.batch == batch
+
+    announced = day.add(reading) catch _ { none }
+    if day.batch != batch { return true }
+    if announced != (alone.add(reading) catch _ { none }) { return false }
+  }
+
+  day.events == alone.events
+    and day.phase() == alone.phase()
+    and day.charge() == alone.charge()
+    and day.summary() == alone.summary().map(row => Summary { ..row, batch })
 }
 
 // A roast leaves the detector just as it would have without its unbelievable readings. That goes

@@ -245,6 +245,16 @@ pub fn Detector.add(edit self, reading: Reading) -> ignorable Event?
   event
 }
 
+// The two have got just as far in a batch, whatever its number and whatever came before it.
+internal spec fn Detector.is_in_step_with(self, other: Detector) -> Bool {
+  Settings { ..@settings, is_day: other.settings.is_day } == other.settings
+    and @events == other.events
+    and @latest == other.latest
+    and @began == other.began
+    and identical(@evidence, other.evidence)
+    and identical(@tracker, other.tracker)
+}
+
 // Would a reading at this time begin the next batch of a day?
 fn Detector.has_rested_by(self, time: Duration) -> Bool {
   @settings.is_day

@@ -64,7 +64,11 @@ fn Shares.of(dried: Duration, browned: Duration, total: Duration) -> Shares {
   claim result.drying >= 0, result.browning >= 0, result.developing >= 0
   claim result.drying.units + result.browning.units + result.developing.units == 1000
   claim sheet.is_rounded(result.drying.units, dried.seconds(), total.seconds())
-  claim sheet.is_rounded(result.drying.units + result.browning.units, browned.seconds(), total.seconds())
+  claim sheet.is_rounded(
+    result.drying.units + result.browning.units,
+    browned.seconds(),
+    total.seconds(),
+  )
 
   by_dry_end = percent(dried, total)
   by_browning_end = percent(browned, total)

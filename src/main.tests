@@ -661,3 +661,27 @@ test "--summary can't be given with --curve" with scenarios {
       }
   })
 }
+
+const sample_day: [u8] = embed "../samples/day.csv"
+
+test "the sample day gives what README.md shows" with scenarios {
+  with_tool(() => {
+    input = sample_day.utf8_lossy()
+    expect run_command("{thresholds} --day", input: input).stdout.lines()[..7] == [
+      "batch 1",
+      "  2:25  turning point     98.8°  announced at 3:00",
+      "  5:50  end of drying    151.2°  announced at 6:00",
+      " 10:00  end of browning  196.0°  announced at 10:10",
+      " 12:00  dump             208.3°  announced at 12:20",
+      "batch 2",
+      " 16:45  turning point     96.8°  announced at 17:20",
+    ]
+    expect run_command("{thresholds} --day --summary", input: input) == CommandResult {
+      stdout: log_sheet([
+        "1,1:00,199.2,1:25,98.8,4:50,4:10,2:00,11:00,208.3,43.9,37.9,18.2",
+        "2,15:20,199.3,1:25,96.8,5:10,4:30,1:50,11:30,207.6,44.9,39.2,15.9",
+        "3,30:10,199.6,1:15,100.0,4:40,4:10,1:40,10:30,207.3,44.4,39.7,15.9",
+      ]),
+    }
+  })
+}

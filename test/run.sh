@@ -34,3 +34,26 @@ diff expected whole
 head -n 360000 roast.csv | "$PROGRAM" --dry-end 150.1 --browning-end 197.1 > half 2> notes
 head -n 2 expected | diff - half
 grep -q 'found no dump' notes
+
+# A day of 100 batches, with ten readings a second. Each takes 15 minutes, and is just like the rest.
+awk 'BEGIN {
+  print "time,temperature"
+  for (i = 0; i < 900000; i++) {
+    t = (i % 9000) / 10
+    if (t < 30) degrees = 200
+    else if (t < 90) degrees = 200 - (t - 30) * 2
+    else if (t < 690) degrees = 80 + (t - 90) / 4
+    else if (t < 730) degrees = 230 - (t - 690) * 2
+    else degrees = 150 + (t - 730) * 50 / 170
+    printf "%.1f,%.3f\n", i / 10, degrees
+  }
+}' > day.csv
+
+awk 'BEGIN {
+  for (i = 0; i < 100; i++)
+    printf "%d,%d:30,200.0,1:01,80.7,5:40,3:04,2:16,11:00,229.3,51.5,27.9,20.6\n", i + 1, i * 15
+}' > expected
+
+"$PROGRAM" day.csv --dry-end 150 --browning-end 196 --day --summary > sheet 2> notes
+tail -n +2 sheet | diff expected -
+test ! -s notes

@@ -302,6 +302,31 @@ test "the next batch begins with the first reading that's used once the rest is 
   expect detector.add(Reading { time: 715s, temperature: 130 }) fails OutOfOrder { .. }
 }
 
+// Three batches of 600 s, whose beans go in at 0 s, 720 s and 1440 s. Each dump's fall takes 60 s.
+fn charges_and_dumps(rest: Duration) -> List<(Int, Int)> {
+  batch = [(0, 200), (60, 90), (600, 210), (660, 130), (700, 200)]
+  corners = [0, 720, 1440].flat_map(start => batch.map(((time, level)) => (start + time, level)))
+  var detector = Detector(Settings { ..all_day, rest }), found = List<(Int, Int)>()
+  for reading in curve([(-30, 200)] + corners) {
+    if detector.add(reading) is not none and detector.summary() is some(row) {
+      found.push((row.charge.time.seconds(), (row.charge.time + row.total).seconds()))
+    }
+  }
+
+  found
+}
+
+test "a missed or a false fall puts the later batches out of step" {
+  expect charges_and_dumps(60s) == [(0, 600), (720, 1320), (1440, 2040)]
+
+  // The beans go in during the rest, so their dump passes for a charge, and the next charge for a
+  // dump.
+  expect charges_and_dumps(170s) == [(0, 600), (1320, 1440)]
+
+  // The rest is over while the drum is still falling, and that passes for a charge too.
+  expect charges_and_dumps(5s) == [(0, 600), (621, 720), (737, 1320), (1341, 1440), (1457, 2040)]
+}
+
 // ## The summary
 
 test "there's a summary from the dump's announcement until the next batch begins" {

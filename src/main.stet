@@ -4,7 +4,7 @@ import io
 import system
 import ./recording
 import ./report
-import ./roast/roast { Detector, Reading }
+import ./roast/roast { Detector, Event, Reading }
 
 // Prints the events of a coffee roast, from CSV with the columns time (in seconds) and temperature.
 data Options {
@@ -49,25 +49,33 @@ fn Replay.feed(edit self, reading: Reading, line_number: Int) {
     Log.line("roast: no readings for {wait} before {reading.time} (see --max-gap)")
   }
 
-  is_day = @detector.settings.is_day
   match @output {
-    :events => if announced is some(event) {
-      if is_day and event.kind is :turning_point {
-        Console.print(report.batch_line(@detector.batch))
-      }
-
-      Console.print(report.event_line(event))
-    }
-    :curve => {
-      if is_first { Console.print(report.curve_header(is_day)) }
-      batch = if is_day { @detector.batch } else { none }
-      Console.print(report.curve_row(reading, @detector.rate_of_rise(), @detector.phase(), batch))
-    }
-    :summary => if announced is not none and @detector.summary() is some(summary) {
-      if summary.batch == 1 { Console.print(report.summary_header) }
-      Console.print(report.summary_row(summary))
-    }
+    :events => if announced is some(event) { @print_event(event) }
+    :curve => @print_curve_row(reading, is_first)
+    :summary => if announced is not none { @print_any_summary() }
   }
+}
+
+fn Replay.print_event(self, event: Event) {
+  if @detector.settings.is_day and event.kind is :turning_point {
+    Console.print(report.batch_line(@detector.batch))
+  }
+
+  Console.print(report.event_line(event))
+}
+
+fn Replay.print_curve_row(self, reading: Reading, is_first: Bool) {
+  is_day = @detector.settings.is_day
+  if is_first { Console.print(report.curve_header(is_day)) }
+  batch = if is_day { @detector.batch } else { none }
+  Console.print(report.curve_row(reading, @detector.rate_of_rise(), @detector.phase(), batch))
+}
+
+// The first row is always batch 1's, since no other begins until that has been dumped.
+fn Replay.print_any_summary(self) {
+  summary = @detector.summary() else return
+  if summary.batch == 1 { Console.print(report.summary_header) }
+  Console.print(report.summary_row(summary))
 }
 
 // Notes an unbelievable reading, if it's the first of a run and the replay has begun.

@@ -1,6 +1,6 @@
 # Roast curve event detector
 
-A Stet library that splits a coffee roast into phases from live bean temperatures, and never revises an event that it has announced. A small command replays a recorded roast through it.
+A Stet library that splits a coffee roast into phases from live bean temperatures, and never revises an event that it has announced. A small command replays a recorded roast through it, or a whole day of them, and fills in a log sheet.
 
 ## The command
 
@@ -23,6 +23,36 @@ A row with the same time as the last reading that was used is skipped, and only 
 `--from SECONDS` says when you were ready, as a number in the time column, which may be negative. The replay begins with the first believable reading at or after that time, and `--is-charged` speaks of that reading. Those before it are skipped in silence, in any order, though a bad line there still stops the command. Times stay on the recording's clock.
 
 `--curve` prints every reading with its rate of rise and phase instead. That takes a second or two for a roast at a hundred readings a second, and minutes at a thousand. `--help` lists the other settings. The exit code is 1 for a bad line, and 2 for a wrong option or a file that can't be read.
+
+## A whole day
+
+`--day` follows one batch after another. This sample is a made-up day of three:
+
+    tmp/roast samples/day.csv --dry-end 150 --browning-end 196 --day
+
+Events stay on the recording's clock, under their batch's number. It begins:
+
+    batch 1
+      2:25  turning point     98.8°  announced at 3:00
+      5:50  end of drying    151.2°  announced at 6:00
+     10:00  end of browning  196.0°  announced at 10:10
+     12:00  dump             208.3°  announced at 12:20
+    batch 2
+     16:45  turning point     96.8°  announced at 17:20
+
+The next batch begins with the first reading that's at least `--rest` (60s) after a dump was announced. It begins in preheating, so `--is-charged` and `--from` speak only of batch 1. `--curve` gains a last column, `batch`. A last batch with no turning point is just the drum cooling off, and gets no note.
+
+`--summary` prints CSV in place of the events, with or without `--day`, but not with `--curve`. A batch gets its row as soon as its dump is announced. Adding it to the command above gives:
+
+    batch,charge,charge_temperature,turn,turn_temperature,drying,browning,developing,total,dump_temperature,drying_share,browning_share,developing_share
+    1,1:00,199.2,1:25,98.8,4:50,4:10,2:00,11:00,208.3,43.9,37.9,18.2
+    2,15:20,199.3,1:25,96.8,5:10,4:30,1:50,11:30,207.6,44.9,39.2,15.9
+    3,30:10,199.6,1:15,100.0,4:40,4:10,1:40,10:30,207.3,44.4,39.7,15.9
+
+- **`charge`** is when the beans went in, on the recording's clock. With `--is-charged` it's the first reading used, and has no temperature.
+- **`turn` and `total`** are the times from the charge to the turning point and the dump, cut to whole seconds.
+- **`drying`, `browning` and `developing`** run from the charge to the end of drying, on to the end of browning, and on to the dump. An early dump ends its phase, and the later ones are `0:00`.
+- **The shares** are percentages of `total`, so `developing_share` is the development ratio. What had passed at each phase's end is rounded, halves up, so three equal phases give 33.3, 33.4 and 33.3. They're empty if `total` is `0:00`.
 
 ## The library
 
@@ -50,13 +80,30 @@ fn main() {
 
 `add` fails with `Unbelievable` if a reading's temperature is out of range, whatever its time, and otherwise with `OutOfOrder` if it isn't later than the last. Neither changes anything, so catch them and go on. `detector.events` has all the events so far. For a probe that gives floats, use `Degrees.from_float(x, :half_even)`.
 
+`detector.charge()` says when the beans went in, once that's known, and `detector.summary()` gives the batch's row from the reading that announces its dump. To follow a day, set `is_day`, and `rest` if you like. `detector.batch` is then the batch's number. The events, the charge and the summary are forgotten when the next batch begins, so keep those that you want:
+
+```stet
+import ./roast/roast { Detector, Reading, Settings, Summary, Unbelievable }
+
+fn log_sheet(readings: [Reading]) -> List<Summary> {
+  var detector = Detector(Settings { dry_end: 150, browning_end: 196, is_day: true })
+  var rows = List<Summary>()
+  for reading in readings {
+    announced = detector.add(reading) catch Unbelievable(_) { continue }
+    if announced?.kind == :dump and detector.summary() is some(row) { rows.push(row) }
+  }
+
+  rows
+}
+```
+
 ## How it decides
 
 Evidence is always a *stretch*: the latest readings, at least two of them, over at least 3 s. A condition has to hold for every reading in the stretch, so a spike can move an event by a few readings, but is never enough for one. All of these numbers are settings.
 
 | What | When it's confirmed | Its time |
 |-|-|-|
-| The beans go in (not an event) | a sharp fall of 25° | |
+| The charge, when the beans go in (not an event) | a sharp fall of 25° | the end of the last stretch before the fall |
 | Turning point | a stretch is 2° above the lowest one since the beans went in | the middle of the lowest stretch |
 | End of drying, end of browning | a stretch is at or above your threshold | the start of that stretch |
 | Dump | a sharp fall of 8°, after the turning point | the end of the last stretch before the fall |
@@ -74,29 +121,34 @@ Evidence is always a *stretch*: the latest readings, at least two of them, over 
 - **A dump before the turning point** isn't announced, and no turn is refused as too late or too cold. So the empty drum gets a turning point if it heats up again.
 - **A bounce of 2° that lasts the hold** is the turning point, even partway down the beans' fall. The rest of that fall is then the dump.
 - **`--is-charged` on a start after the turn** gives a false turning point. So does a start before the fall, if the drum is warming.
+- **Beans that go in during the rest are missed,** and so are those that go in before the new batch has a stretch. Choose a `--rest` that's over before you charge, but not until the drum has stopped falling sharply from the dump.
+- **One missed or false fall can put later batches out of step.** A dump then passes for a charge, the reheating drum for a roast, and the next charge for its dump. An open door between batches can do that too. Replay the rest of the day with `--from`, which numbers its batches from 1 again.
 - **Times are trusted,** even one far in the future. The readings that follow it are then out of order.
 
 ## What's proved and what's tested
 
-Proved of the library, for any readings and settings. Stretches, gaps and rates are made of just the readings that weren't refused.
-- **Events are final.** An announced event is never changed or removed. Wherever you stop a roast, its events are exactly those that the whole roast had announced by then.
+Proved of the library, for any readings and settings. Stretches, gaps and rates are made of just the readings that weren't refused. In a day, what's said of events holds for each batch and its own readings.
+- **Events are final.** An announced event is never changed, and the detector keeps it until the next batch begins. The same goes for a charge and a summary. Wherever you stop a roast or a day, its events are exactly those that the whole of it had announced by then.
 - **They're in order.** Each comes at most once. The turning point is first, and browning never ends unless drying has. No event is dated before the one that it follows, and each is dated before its own announcement.
 - **They rest on evidence.** Each event, and the beans going in, has the stretches that the table asks for, from its own phase. Those last the hold and have no gap, so a shorter burst of noise is never a whole stretch. No stretch from the beans going in to the turning point's announcement was lower than the turning point.
 - **No one reading is enough for an event.** Leave out any reading that you like, and some of the others still show the sharp fall of the beans going in, the rise after the turning point, the threshold being reached, or the sharp fall of the dump. That may be just one reading at each level, so two noisy readings can be enough if they last the hold. The bottom that they show is no earlier than the beans' fall, unless you said that they were in already, and the dump's fall begins no earlier than the date of any other event.
 - **The detector never stays silent.** Once a phase has the stretches that the table asks for, the reading that completes them ends that phase. For a threshold, that reading has to come after the one that announced the event before. A fall has to start from a stretch that ends no earlier than that one.
 - **An ordinary roast gets all four events,** if its stretches fall sharply, turn, pass both thresholds and fall sharply again, and do none of those out of turn.
+- **No batch affects another.** Each gets exactly the events, phases, charge and summary, apart from its number, that its own readings would get alone. The next begins exactly when a day has a reading that's the rest or more after a dump's announcement.
+- **A summary adds up.** There's one exactly when the batch has a dump. Its times, temperatures and shares come from the charge and the events as described above. No length or share is negative, the lengths add up to the total, and any shares to exactly 100.0.
 - **Unbelievable readings change nothing.** Events, rates and phases are exactly those of the same roast without them, and no event has an unbelievable temperature.
 - A reading is refused exactly when it's unbelievable or isn't later than the last. The failure says which, and nothing changes. So a reading that's sent twice in a row counts once.
-- There's a rate of rise exactly when the latest readings have no gap, and cover the smoothing time with one to spare at each end.
-- Adding a reading and asking for the rate of rise never panic.
+- There's a rate of rise exactly when the latest readings have no gap, and cover the smoothing time with one to spare at each end, whichever batches they're in.
+- Adding a reading never panics, and nor does asking for the rate of rise, the charge or the summary.
 
 The proofs stop at the readings. They don't say that a sharp fall really was the beans going in or being dumped, that a believable reading is true, or that noise leaves any clean stretch.
 
 Only tested:
 - The events' exact times, and the exact temperatures of the thresholds and the dump. Each is proved to be dated within a stretch that confirms it, but not which stretch if several do, or where in it for the turning point. They're compared with a plain model on drawn readings, with ties and gaps.
+- Which stretch dates the charge. It's proved to be one that a sharp fall of 25° starts from, and no later than any event. Drawn days are compared with a plain model for that, and for their summaries.
 - That the default settings suit a roast. On made-up noisy roasts, each event has to be within 15 s of the truth. No recording from a real roaster has been tried.
-- The value of the rate of rise. It's compared with a plain model after every reading, at uneven times and across gaps, and with the true rate of the made-up roasts and of steady climbs, however their readings are spaced.
-- That the detector's memory doesn't grow with the roast.
-- All of the command, including its notes and which rows it skips for a repeated time or `--from`. Drawn recordings print the same events and curve with any rows sent again, and with any readings before the start.
+- The value of the rate of rise. It's compared with a plain model after every reading, at uneven times and across gaps, and with the true rate of the made-up roasts and of steady climbs, however their readings are spaced. A day's is compared with the rate that one long batch would have.
+- That the detector's memory doesn't grow with the roast or the day.
+- All of the command, including its notes, how it writes a summary, and which rows it skips for a repeated time or `--from`. Drawn recordings print the same events and curve with any rows sent again, and with any readings before the start.
 
 Checked at run time: that settings are valid, when they're made.

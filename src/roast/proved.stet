@@ -91,8 +91,6 @@ pub fn unbelievable_readings_change_nothing(
   var given_all = copy start, spared = copy start
   for reading in readings {
     invariant identical(given_all, spared)
-    invariant spared.settings.min_temperature == settings.min_temperature
-    invariant spared.settings.max_temperature == settings.max_temperature
 
     _ = given_all.add(reading) catch _ { none }
     if settings.min_temperature <= reading.temperature <= settings.max_temperature {

@@ -1,7 +1,8 @@
 # Notes
 
 ## Open questions
-None.
+- **Should a mark count after `--browning-end` has been announced?** The ticket says that browning ends at the mark, but also that a batch with no mark ends it as today. Nothing says in advance that a mark is coming, so using a late one would mean taking an event back (rule 1) or holding it back (rules 2, 7 and 15). For now the threshold stands, and the mark gets a note. To have your marks count, set `--browning-end` above any first crack that you expect.
+- **Should a mark count before the end of drying has been announced?** Browning would then end before drying had (rule 4). For now the mark gets a note, and a later mark or the threshold ends browning.
 
 ## Rules that must always hold
 In a day, the rules on events hold for each batch and its own readings.
@@ -19,11 +20,16 @@ In a day, the rules on events hold for each batch and its own readings.
 11. No batch affects another: each gets exactly the events and summary, apart from its number, that its own readings would get alone.
 12. In every summary the three lengths add up to the total, and any shares to exactly 100.0.
 13. Stop a day anywhere, and its events and summaries are exactly those that the whole day had given by then.
+14. An end of browning that comes from a mark has exactly the marked reading's time and temperature.
+15. A roast with no mark gets exactly the events, curve and summary that it got before there were marks.
 
 ## Other rules
-- A reading announces at most one event. If several are due, as when the turning point is above a threshold, they come with the readings that follow.
-- The fall of a dump is measured from the stretch that confirmed the last event, or a later one. A dump comes first if a threshold is due with the same reading.
-- An event's temperature is a level that its whole stretch reached: the highest reading for the turning point, and the lowest for the others.
+- A reading announces at most one event. If several are due, as when the turning point is above a threshold, they come with the readings that follow. The exception is a marked reading that confirms the end of drying, which announces that and then the end of browning.
+- A mark is used only while the batch is browning, so a second one in a batch does nothing, unless the first was too early. If the marked reading also confirms `--browning-end`, the mark wins. If it confirms the dump, the dump wins (rule 7).
+- A reading whose mark isn't used counts like any other. The command notes each such mark on standard error, with its line and the phase, but not one whose row was skipped or left out.
+- The WORD of `--first-crack` is taken as it's given, so one with spaces around it marks nothing.
+- The fall of a dump is measured from a stretch that ends with the reading that announced the last event, or a later one. A dump comes first if a threshold is due with the same reading.
+- Unless it comes from a mark, an event's temperature is a level that its whole stretch reached: the highest reading for the turning point, and the lowest for the others.
 - If several stretches are equally low, the first is the turning point.
 - A threshold that's passed in a gap is dated just after the gap, or missed if the readings are below it again by then. A turning point in a gap is dated at the lower side.
 - A dump in a gap is dated just before it. If slow cooling explains what was lost in the gap, the dump is dated just after it, or missed if the fall is over.

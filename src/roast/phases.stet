@@ -88,7 +88,8 @@ internal fn Tracker.observe(edit self, settings: Settings, now: Stretch) -> Even
 }
 
 // Each phase starts with a fresh mark, so that no event is dated before the one that it follows.
-fn Tracker.begin(edit self, phase: Phase, now: Stretch) {
+// Only a first crack can come with no stretch, and the next stretch is then the mark.
+internal fn Tracker.begin(edit self, phase: Phase, now: Stretch?) {
   @phase = phase
   @mark = now
 }

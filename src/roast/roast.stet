@@ -245,6 +245,31 @@ pub fn Detector.add(edit self, reading: Reading) -> ignorable Event?
   event
 }
 
+// Use this in place of `add` for the reading at which first crack was heard. If the batch is
+// browning, that reading ends it, and otherwise it counts like any other. Returns the events that
+// it announces. There are two if it also confirms the end of drying.
+pub fn Detector.add_first_crack(edit self, reading: Reading) -> ignorable List<Event>
+    fails Unbelievable | OutOfOrder {
+  // If this very reading confirms the threshold, nobody has been told yet, so the crack replaces
+  // it.
+  if @add(reading)?.kind == :browning_end { _ = @events.pop() }
+
+  if @events.last()?.kind == :dry_end {
+    @tracker.begin(
+      :developing,
+      if @evidence.is_full() { Stretch.of(@evidence.readings()) } else { none },
+    )
+    @events.push(Event {
+      kind: :browning_end,
+      time: reading.time,
+      temperature: reading.temperature,
+      announced: reading.time,
+    })
+  }
+
+  @events.filter(event => event.announced == reading.time)
+}
+
 // The two have got just as far in a batch, whatever its number and whatever came before it.
 internal spec fn Detector.is_in_step_with(self, other: Detector) -> Bool {
   Settings { ..@settings, is_day: other.settings.is_day } == other.settings

@@ -179,7 +179,7 @@ fn model_charge(readings: [Reading], settings: Settings) -> Charge? {
   none
 }
 
-fn model_events(readings: [Reading], settings: Settings) -> List<Event> {
+fn model_unmarked_events(readings: [Reading], settings: Settings) -> List<Event> {
   runs = runs_in(readings, settings)
   var events = List<Event>(), is_charged = settings.is_charged, phase_start = 0
   for i, now in runs {
@@ -212,6 +212,38 @@ fn model_events(readings: [Reading], settings: Settings) -> List<Event> {
   }
 
   events
+}
+
+// `cracks` has the times of the marked readings. With hindsight, it picks the first that came while
+// the unmarked roast was browning, and searches for the dump afresh from there.
+fn model_events(readings: [Reading], settings: Settings, cracks: [Duration] = []) -> List<Event> {
+  unmarked = model_unmarked_events(readings, settings)
+  dried = unmarked.first_where(event => event.kind == :dry_end) else return unmarked
+  crack = readings.first_where(
+    reading => cracks.has(reading.time) and reading.time >= dried.announced
+  ) else return unmarked
+  if unmarked.get(2) is some(next)
+      and (next.announced < crack.time or next.announced == crack.time and next.kind == :dump) {
+    return unmarked
+  }
+
+  browned = Event {
+    kind: :browning_end,
+    time: crack.time,
+    temperature: crack.temperature,
+    announced: crack.time,
+  }
+
+  runs = runs_in(readings, settings).filter(run => run.end() >= crack.time)
+  for i, now in runs {
+    edge = runs[..i].reversed().max_by(run => excess_fall(run, now, settings)) else now
+    if excess_fall(edge, now, settings) >= F64(settings.dump_fall) {
+      dump = Event { kind: :dump, time: edge.end(), temperature: edge.low(), announced: now.end() }
+      return [unmarked[0], dried, browned, dump]
+    }
+  }
+
+  [unmarked[0], dried, browned]
 }
 
 test "the detector agrees with the plain model" (seed: u64) {
@@ -315,6 +347,12 @@ fn wild_day(seed: u64) -> (Settings, List<Reading>) {
   (Settings { ..settings, is_day: true, rest: rng.between(1, 16) * 250ms }, readings)
 }
 
+// The times of readings to mark as first crack, in whichever phases they fall.
+fn wild_cracks(seed: u64, readings: [Reading]) -> List<Duration> {
+  var rng = random.new(~seed)
+  readings.filter(_ => rng.chance(0.15)).map(reading => reading.time)
+}
+
 // All that a caller has been told, with the batch of each reading and event.
 data Told {
   batches: List<Int> = [],
@@ -322,10 +360,18 @@ data Told {
   summaries: List<Summary> = [],
 }
 
-fn told_by(readings: [Reading], settings: Settings) -> Told {
+fn told_by(readings: [Reading], settings: Settings, cracks: [Duration] = []) -> Told {
   var detector = Detector(settings), told = Told {}
   for reading in readings {
-    if detector.add(reading) is some(event) {
+    announced: List<Event> = if cracks.has(reading.time) {
+      detector.add_first_crack(reading)
+    } else if detector.add(reading) is some(event) {
+      [event]
+    } else {
+      []
+    }
+
+    for event in announced {
       told.events.push((detector.batch, event))
       if detector.summary() is some(summary) { told.summaries.push(summary) }
     }
@@ -337,8 +383,13 @@ fn told_by(readings: [Reading], settings: Settings) -> Told {
 }
 
 // Counts off the seconds one at a time, and gives each to the phase in which it ended.
-fn model_summary(batch: Int, readings: [Reading], settings: Settings) -> Summary? {
-  events = model_events(readings, settings)
+fn model_summary(
+  batch: Int,
+  readings: [Reading],
+  settings: Settings,
+  cracks: [Duration],
+) -> Summary? {
+  events = model_events(readings, settings, cracks)
   dump = try events.first_where(event => event.kind == :dump)
   charge = try model_charge(readings, settings)
   var turn = 0s, lengths = [0s, 0s, 0s], total = 0s
@@ -375,17 +426,17 @@ fn model_summary(batch: Int, readings: [Reading], settings: Settings) -> Summary
 }
 
 // Cuts the day into batches, and gives each one's readings to the model of a single roast.
-fn model_day(readings: [Reading], first_settings: Settings) -> Told {
+fn model_day(readings: [Reading], first_settings: Settings, cracks: [Duration]) -> Told {
   var told = Told {}, settings = first_settings, batch = 1
   while told.batches.size < readings.size {
     var own = copy readings[told.batches.size..]
-    if model_events(own, settings).first_where(event => event.kind == :dump) is some(dump) {
+    if model_events(own, settings, cracks).first_where(event => event.kind == :dump) is some(dump) {
       own.retain(reading => reading.time < dump.announced + settings.rest)
     }
 
     told.batches += own.map(_ => batch)
-    told.events += model_events(own, settings).map(event => (batch, event))
-    if model_summary(batch, own, settings) is some(summary) { told.summaries.push(summary) }
+    told.events += model_events(own, settings, cracks).map(event => (batch, event))
+    if model_summary(batch, own, settings, cracks) is some(summary) { told.summaries.push(summary) }
     settings.is_charged = false
     batch += 1
   }
@@ -395,19 +446,25 @@ fn model_day(readings: [Reading], first_settings: Settings) -> Told {
 
 test "a day agrees with the plain model" (seed: u64) {
   (settings, readings) = wild_day(seed)
-  expect told_by(readings, settings) == model_day(readings, settings)
+  for cracks in [List<Duration>(), wild_cracks(seed, readings)] {
+    expect told_by(readings, settings, cracks) == model_day(readings, settings, cracks)
+  }
 }
 
-test "each batch gets the events and summary that its own readings would get alone" (seed: u64) {
+test "each batch gets the events and summary that its own readings would get alone" (
+  seed: u64,
+  is_marked: Bool,
+) {
   (settings, readings) = wild_day(seed)
-  day = told_by(readings, settings)
+  cracks = if is_marked { wild_cracks(seed, readings) } else { [] }
+  day = told_by(readings, settings, cracks)
   for batch in Set.of(day.batches) {
     start = day.batches.count(other => other < batch)
-    alone = told_by(readings[start..start + day.batches.count(other => other == batch)], Settings {
-      ..settings,
-      is_day: false,
-      is_charged: settings.is_charged and batch == 1,
-    })
+    alone = told_by(
+      readings[start..start + day.batches.count(other => other == batch)],
+      Settings { ..settings, is_day: false, is_charged: settings.is_charged and batch == 1 },
+      cracks,
+    )
 
     expect day.events.filter(told => told.0 == batch) == alone.events.map(told => (batch, told.1))
     expect day.summaries.filter(row => row.batch == batch)
@@ -415,11 +472,15 @@ test "each batch gets the events and summary that its own readings would get alo
   }
 }
 
-test "stop a day anywhere, and it has told what the whole day had by then" (seed: u64) {
+test "stop a day anywhere, and it has told what the whole day had by then" (
+  seed: u64,
+  is_marked: Bool,
+) {
   (settings, readings) = wild_day(seed)
-  whole = told_by(readings, settings)
+  cracks = if is_marked { wild_cracks(seed, readings) } else { [] }
+  whole = told_by(readings, settings, cracks)
   for i, reading in readings {
-    part = told_by(readings[..i + 1], settings)
+    part = told_by(readings[..i + 1], settings, cracks)
     expect part.events == whole.events.filter(told => told.1.announced <= reading.time)
     expect part.summaries == whole.summaries[..part.events.count(told => told.1.kind == :dump)]
   }
@@ -454,6 +515,24 @@ test "the wild days have later batches that are dumped in each phase" {
   }
 
   expect lengths == Set.of([2, 3, 4])
+}
+
+test "they have marks that are used with the end of drying, with no stretch, and at a dump's edge" {
+  var with_dry_end = 0, with_no_stretch = 0, at_edge = 0
+  for seed in 0..100 {
+    (settings, readings) = wild_day(u64(seed))
+    runs = runs_in(readings, settings)
+    events =
+      told_by(readings, settings, wild_cracks(u64(seed), readings)).events.map(told => told.1)
+    for i, event in events {
+      if event.time != event.announced { continue }
+      if events[i - 1].announced == event.time { with_dry_end += 1 }
+      if not runs.any(run => run.end() == event.time) { with_no_stretch += 1 }
+      if events.get(i + 1)?.time == event.time { at_edge += 1 }
+    }
+  }
+
+  expect with_dry_end > 0 and with_no_stretch > 0 and at_edge > 0
 }
 
 // ## Smoothing

@@ -12,13 +12,18 @@ data Options {
   curve: Bool,            // print every reading as CSV instead, with its rate of rise and phase
   summary: Bool,          // print CSV instead, with a row for each batch that was dumped
   from: Seconds?,         // begin with the first believable reading at or after this time
+  first_crack: Word?,     // end browning at the row that has this word in its event column
   settings: roast.Settings,
 } where not (curve and summary), "--curve and --summary can't be given together"
 
-Options is cli.Cli { file as "FILE", from as "--from SECONDS" }
+Options is cli.Cli {
+  file as "FILE", from as "--from SECONDS", first_crack as "--first-crack WORD"
+}
 
 // A time as it's written in a recording.
 type Seconds = F64 where Duration.from_float_seconds(it) is not none, "is out of range"
+
+type Word = Text where not it.is_blank(), "can't be blank"
 
 type Output = events | curve | summary
 
@@ -30,12 +35,12 @@ type Replay {
   has_repeated: Bool = false,  // Some row has been skipped for its time.
 }
 
-fn Replay.feed(edit self, reading: Reading, line_number: Int) {
+fn Replay.feed(edit self, reading: Reading, is_marked: Bool, line_number: Int) {
   if @waits_for is some(start) and reading.time < start { return }
 
   is_first = @detector.latest is none
   gap = @detector.gap_before(reading.time)
-  announced = @detector.add(reading) catch e {
+  announced = @detect(reading, is_marked) catch e {
     return match e {
       roast.Unbelievable(wild) => @leave_out(F64(wild.temperature), line_number)
       roast.OutOfOrder(late) if late.time == late.latest => @skip_repeat(late.time, line_number)
@@ -49,11 +54,19 @@ fn Replay.feed(edit self, reading: Reading, line_number: Int) {
     Log.line("roast: no readings for {wait} before {reading.time} (see --max-gap)")
   }
 
+  if is_marked and announced.last()?.kind != :browning_end { @note_unused_mark(line_number) }
+
   match @output {
-    :events => if announced is some(event) { @print_event(event) }
+    :events => for event in announced { @print_event(event) }
     :curve => @print_curve_row(reading, is_first)
-    :summary => if announced is not none { @print_any_summary() }
+    :summary => if not announced.is_empty() { @print_any_summary() }
   }
+}
+
+// Gives the detector a reading, and returns the events that it announces.
+fn Replay.detect(edit self, reading: Reading, is_marked: Bool) -> List<Event> {
+  if is_marked { return @detector.add_first_crack(reading) }
+  if @detector.add(reading) is some(event) { [event] } else { [] }
 }
 
 fn Replay.print_event(self, event: Event) {
@@ -94,6 +107,16 @@ fn Replay.skip_repeat(edit self, time: Duration, line_number: Int) {
   )
 }
 
+fn Replay.note_unused_mark(self, line_number: Int) {
+  reason: LogLine = match @detector.phase() {
+    :developing => "browning has already ended (at --browning-end, or an earlier mark)"
+    :cooling => "the beans have been dumped"
+    else => "drying hasn't ended"
+  }
+
+  Log.line("roast: line {line_number}: this first crack isn't used, since {reason}")
+}
+
 fn main() -> u8 {
   options = cli.read<Options>("roast") catch e { return cli.report(e) }
   var replay = Replay {
@@ -104,14 +127,16 @@ fn main() -> u8 {
     ),
   }
 
-  var parser = recording.Parser.new()
+  var parser = recording.Parser.new(options.first_crack)
   {
     io.reader_or_stdin(options.file?.path()).each_line(line => {
       parsed = parser.add_line(line) catch recording.OffScale(wild) {
         return replay.leave_out(wild.temperature, parser.line_number())
       }
 
-      if parsed is some(reading) { replay.feed(reading, parser.line_number()) }
+      if parsed is some(reading) {
+        replay.feed(reading, parser.is_marked(), parser.line_number())
+      }
     })
 
     parser.end()

@@ -685,3 +685,186 @@ test "the sample day gives what README.md shows" with scenarios {
     }
   })
 }
+
+// ## A marked first crack
+
+const by_ear: Text = "{thresholds} --first-crack FC"
+
+// The threshold for browning is passed at 45 s, and confirmed at 48 s.
+const cracking_roast: List<F64> = [
+  200, 200, 150, 120, 100, 98, 99, 104, 110, 130, 151, 160, 175, 188.4, 193, 197, 200, 205, 206,
+  180, 160,
+]
+
+// Writes the rows of that roast from `start` on. `words` has the event cells, by their rows' times.
+fn logged_rows(words: [(Int, Str)], start: Int) -> Text {
+  List
+    .filled_by(cracking_roast.size, i => {
+      time = start + 3 * i
+      word = words.first_where(entry => entry.0 == time).map(entry => entry.1) else ""
+      "{time},{cracking_roast[i]},{word}\n"
+    })
+    .join("")
+}
+
+fn logged(words: [(Int, Str)]) -> Text { "time,temperature,event\n{logged_rows(words, 0)}" }
+
+fn events_around(browning_end: Str) -> Text {
+  short_roast_events[..2].join("")
+    + "{browning_end}\n  0:54  dump             205.0°  announced at 1:00\n"
+}
+
+const heard_events = events_around("  0:39  end of browning  188.4°  announced at 0:39")
+const guessed_events = events_around("  0:45  end of browning  197.0°  announced at 0:48")
+
+test "browning ends at the row that has just the word, and only with --first-crack" with scenarios {
+  with_tool(() => {
+    input = logged([
+      (3, "Charge"),
+      (36, each("fc", "FC end")),
+      (39, each(" FC ", "\" FC\"")),
+      (54, "Drop"),
+    ])
+    expect run_command(by_ear, input: input) == CommandResult { stdout: heard_events }
+    expect run_command(thresholds, input: input) == CommandResult { stdout: guessed_events }
+  })
+}
+
+test "each batch of a day has its own mark, or else the threshold" with scenarios {
+  with_tool(() => {
+    input = logged([(39, "FC")]) + logged_rows([], 66) + logged_rows([(174, "FC")], 132)
+    expect run_command("{by_ear} --day --summary --rest 6s", input: input) == CommandResult {
+      stdout: log_sheet([
+        "1,0:03,200.0,0:13,99.0,0:27,0:09,0:15,0:51,205.0,52.9,17.7,29.4",
+        "2,1:09,200.0,0:13,99.0,0:27,0:15,0:09,0:51,205.0,52.9,29.5,17.6",
+        "3,2:15,200.0,0:13,99.0,0:27,0:12,0:12,0:51,205.0,52.9,23.6,23.5",
+      ]),
+    }
+  })
+}
+
+test "a mark may have a space in it, and the threshold needn't be reached" with scenarios {
+  with_tool(() => {
+    command = "--dry-end 150 --browning-end 220 --first-crack 'first crack' --summary"
+    expect run_command(command, input: logged([(48, "first crack")])) == CommandResult {
+      stdout: log_sheet(["1,0:03,200.0,0:13,99.0,0:27,0:18,0:06,0:51,205.0,52.9,35.3,11.8"]),
+    }
+  })
+}
+
+test "a mark just after a gap is announced at once" with scenarios {
+  with_tool(() => {
+    input = logged([]).lines()[..14].join("\n")
+      + "\n56,190,FC\n59,193,\n62,197,\n65,200,\n68,201,\n71,180,\n74,160,\n"
+    expect run_command(by_ear, input: input) == CommandResult {
+      stdout: short_roast_events[..2].join("")
+        + "  0:56  end of browning  190.0°  announced at 0:56\n"
+        + "  1:08  dump             200.0°  announced at 1:14\n",
+      stderr: "roast: no readings for 20s before 56s (see --max-gap)\n",
+    }
+  })
+}
+
+test "the marked row is the first developing one in the curve" with scenarios {
+  with_tool(() => {
+    input = "time,temperature,event\n0,100,\n3,100,\n6,104,\n9,110,\n12,151,\n15,160,\n18,175,\n"
+      + "21,188,FC\n24,193,\n27,194,\n30,170,\n33,150,\n"
+    expect run_command("{by_ear} --is-charged --curve --smoothing 60s", input: input)
+      == CommandResult {
+        stdout: """
+          time,temperature,rate_of_rise,phase
+          0,100,,charging
+          3,100,,charging
+          6,104,,charging
+          9,110,,drying
+          12,151,,drying
+          15,160,,browning
+          18,175,,browning
+          21,188,,developing
+          24,193,,developing
+          27,194,,developing
+          30,170,,developing
+          33,150,,cooling
+
+          """,
+      }
+  })
+}
+
+test "a row that's skipped or left out takes its mark with it" with scenarios {
+  with_tool(() => {
+    (extra, stderr) = each(
+      ("37,0,FC\n38,,FC", unbelievable_note(15, "0")),
+      ("37,NaN,FC", unbelievable_note(15, "NaN")),
+      ("36,175,FC", repeated_note(15, 36s)),
+    )
+    expect run_command(by_ear, input: logged([]).replace("\n39,", "\n{extra}\n39,"))
+      == CommandResult { stdout: guessed_events, stderr }
+    expect run_command("{by_ear} --from 0", input: logged([]).replace("\n0,", "\n-3,200,FC\n0,"))
+      == CommandResult { stdout: guessed_events }
+  })
+}
+
+fn unused_note(line_number: Int, reason: Str) -> Text {
+  "roast: line {line_number}: this first crack isn't used, since {reason}\n"
+}
+
+test "a mark that's too early or too late gets a note, and changes nothing" with scenarios {
+  with_tool(() => {
+    early = unused_note(12, "drying hasn't ended")
+    late = unused_note(19, "browning has already ended (at --browning-end, or an earlier mark)")
+    expect run_command(by_ear, input: logged([(30, "FC"), (51, "FC"), (60, "FC")]))
+      == CommandResult {
+        stdout: guessed_events,
+        stderr: early + late + unused_note(22, "the beans have been dumped"),
+      }
+
+    expect run_command(by_ear, input: logged([(30, "FC"), (39, "FC"), (51, "FC")]))
+      == CommandResult { stdout: heard_events, stderr: early + late }
+  })
+}
+
+test "a mark is used on the row that confirms either threshold" with scenarios {
+  with_tool(() => {
+    (time, line) = each(
+      (33, "  0:33  end of browning  160.0°  announced at 0:33"),
+      (48, "  0:48  end of browning  200.0°  announced at 0:48"),
+    )
+    expect run_command(by_ear, input: logged([(time, "FC")]))
+      == CommandResult { stdout: events_around(line) }
+  })
+}
+
+test "a roast with no mark prints just what it does without --first-crack" (seed: u64)
+    with scenarios {
+  var rng = random.new(seed)
+  input = "time,temperature,event\n" + rows(noisy_roast(edit rng)).replace("\n", ",fc\n")
+  output = rng.choice(["", "--curve", "--summary"]) else panic("there are three")
+  with_tool(() => {
+    expect run_command("{by_ear} {output}", input: input)
+      == run_command("{thresholds} {output}", input: input)
+  })
+}
+
+test "--first-crack needs exactly one event column, even with no rows" with scenarios {
+  with_tool(() => {
+    (input, complaint) = each(
+      ("time,temperature\n0,200\n3,200\n", "line 2: event: there's no column with this name"),
+      ("time,temperature\n", "line 1: event: there's no column with this name"),
+      ("event,time,temperature, event\n,0,200,\n", "line 2: event: two columns have this name"),
+      ("event,time,temperature,event\n", "line 1: event: two columns have this name"),
+    )
+    expect run_command(by_ear, input: input)
+      == CommandResult { exit_code: 1, stderr: "roast: {complaint}\n" }
+    expect run_command(thresholds, input: input) == CommandResult { stderr: no_turn_note }
+  })
+}
+
+test "a blank word is a wrong option" with scenarios {
+  with_tool(() => {
+    expect run_command("roast.csv {thresholds} --first-crack '{each("", "  ")}'") == CommandResult {
+      exit_code: 2,
+      stderr: "roast: --first-crack: can't be blank (see --help)\n",
+    }
+  })
+}

@@ -14,17 +14,18 @@ pub data BadLine { message: Text }
 // range.
 pub data OffScale { temperature: F64 }
 
-pub unique type Parser { rows: csv.LineReader }
+// `crack_word` is what marks first crack in the column named event, if that's to be read.
+pub unique type Parser { rows: csv.LineReader, crack_word: Text? }
 
 // Other columns hold what people typed, and mustn't stop a replay. A row still needs as many cells
 // as the header, since otherwise there's no telling which is the temperature.
-pub fn Parser.new() -> Parser {
+pub fn Parser.new(crack_word: Text? = none) -> Parser {
   options = csv.Options {
     leniency: csv.Leniency { quotes: :allow_stray, trim_around_quotes: true },
     header_rules: csv.HeaderRules { duplicate_names: :first },
   }
 
-  Parser { rows: csv.named_line_reader_with(options) }
+  Parser { rows: csv.named_line_reader_with(options), crack_word }
 }
 
 // Returns none for the header, a blank line, or a row whose temperature was left empty.
@@ -34,6 +35,7 @@ pub fn Parser.add_line(edit self, line: [u8]) -> Reading? {
     :invalid(reason) => fail BadLine { message: "{reason.message()}" }
     :row => {
       @column("time")
+      if @crack_word is not none { @column("event") }
       if @rows.row[@column("temperature")].is_blank() { return none }
 
       row = @rows.decode<Row>(csv.RecordOptions { trim_cells: true }) catch e {
@@ -45,12 +47,20 @@ pub fn Parser.add_line(edit self, line: [u8]) -> Reading? {
   }
 }
 
-// Fails if the recording stopped in the middle of a row, or had no header.
+// Is the reading that `add_line` has just returned marked as first crack?
+pub fn Parser.is_marked(self) -> Bool {
+  @crack_word is some(word) and @rows.row[@column("event")].trim() == word
+}
+
+// Fails if the recording stopped in the middle of a row, or had no header with the columns it
+// needs.
 pub fn Parser.end(edit self) {
   if @rows.end() is :invalid(reason) { fail BadLine { message: "{reason.message()}" } }
   if not ["time", "temperature"].all(wanted => @rows.names.any(name => name.trim() == wanted)) {
     fail BadLine { message: "expected a header with the columns time and temperature" }
   }
+
+  if @crack_word is not none { @column("event") }
 }
 
 // The line on which the latest row began, which for one with a line break in quotes isn't its last.

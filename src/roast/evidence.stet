@@ -59,6 +59,7 @@ internal spec fn are_beans_in_by(time: Duration, settings: Settings, charge: Fal
 }
 
 // Each event rests on evidence from its own phase, and takes its time and temperature from that.
+// A first crack takes them from one reading.
 internal spec fn are_confirmed(
   events: [Event],
   seen: [Reading],
@@ -66,13 +67,17 @@ internal spec fn are_confirmed(
   charge: Fall?,
 ) -> Bool {
   every i, event in events {
-    any earlier: Stretch {
-      any now: Stretch {
-        is_evidence(earlier, seen, settings)
-          and is_evidence(now, seen, settings)
-          and are_beans_in_by(earlier.last.time, settings, charge)
-          and (i == 0 or events[i - 1].announced <= earlier.last.time)
-          and confirms(earlier, now, settings, event)
+    if event.is_first_crack() {
+      seen.has(Reading { time: event.time, temperature: event.temperature })
+    } else {
+      any earlier: Stretch {
+        any now: Stretch {
+          is_evidence(earlier, seen, settings)
+            and is_evidence(now, seen, settings)
+            and are_beans_in_by(earlier.last.time, settings, charge)
+            and (i == 0 or events[i - 1].announced <= earlier.last.time)
+            and confirms(earlier, now, settings, event)
+        }
       }
     }
   }

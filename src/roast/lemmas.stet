@@ -83,7 +83,10 @@ internal proof fn event_is_shown(
   event: Event,
 ) {
   require mark.is_part_of(seen), now.is_part_of(seen), confirms(mark, now, settings, event)
-  require every previous in earlier { previous.time <= mark.first.time }
+  require every previous in earlier {
+    previous.is_first_crack() or previous.time <= mark.first.time
+  }
+
   require settings.is_charged
     or charge is some(fall) and is_charge(fall, seen, settings) and fall.to.is_no_later_than(mark)
   claim every doubted: Duration { is_shown_without(doubted, seen, settings, earlier, event) } by {

@@ -5,7 +5,8 @@ import ./readings { Degrees, Reading }
 import ./settings { Settings }
 
 // `doubted` is the time of the reading that's left out, and `earlier` has the events before this
-// one. The readings that show an event have to come from its own part of the roast.
+// one. The readings that show an event have to come from its own part of the roast, except that
+// a dump's fall may start in the stretch that ends with a first crack.
 internal spec fn is_shown_without(
   doubted: Duration,
   seen: [Reading],
@@ -32,7 +33,9 @@ internal spec fn is_shown_without(
         before.time != doubted
           and after.time != doubted
           and before.time <= event.time < after.time
-          and (every previous in earlier { previous.time <= before.time })
+          and (every previous in earlier {
+            previous.is_first_crack() or previous.time <= before.time
+          })
           and before.temperature >= event.temperature
           and is_sharp_fall(before, after, settings.dump_fall, settings.drift)
       }

@@ -18,6 +18,11 @@ pub table EventKind | begins: Phase {
 // An event happens at `time`, but it takes until the reading at `announced` to be sure of it.
 pub data Event { kind: EventKind, time: Duration, temperature: Degrees, announced: Duration }
 
+// It's an end of browning that was heard, and so took no time to be sure of.
+internal spec fn Event.is_first_crack(self) -> Bool {
+  @kind is :browning_end and @time == @announced
+}
+
 // When the beans went in. The temperature is unknown if they were in before the first reading.
 pub data Charge { time: Duration, temperature: Degrees? }
 
@@ -41,8 +46,11 @@ internal spec fn Tracker.follows(self, seen: [Reading], settings: Settings) -> B
       not settings.is_charged
         and @phase is not :preheating
         and is_charge(charge, seen, settings)
-        and @mark is some(mark)
-        and charge.to.is_no_later_than(mark)
+        and if @mark is some(mark) {
+          charge.to.is_no_later_than(mark)
+        } else {
+          @phase is :developing
+        }
     } else {
       settings.is_charged == (@phase is not :preheating)
     }
@@ -57,13 +65,13 @@ internal spec fn Tracker.has_best_mark(
 ) -> Bool {
   every other: Stretch {
     if is_evidence(other, seen, settings) {
-      @mark is some(mark)
-        and if @phase is :charging {
-          not are_beans_in_by(other.last.time, settings, @charge) or mark.high <= other.high
-        } else {
-          events.last() is some(last) and other.last.time < last.announced
-            or mark.is_higher_edge_than(other, settings.drift)
-        }
+      if @phase is :charging {
+        @mark is some(mark)
+          and (not are_beans_in_by(other.last.time, settings, @charge) or mark.high <= other.high)
+      } else {
+        events.last() is some(last) and other.last.time < last.announced
+          or @mark is some(mark) and mark.is_higher_edge_than(other, settings.drift)
+      }
     }
   }
 }

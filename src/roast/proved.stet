@@ -1,23 +1,59 @@
 // Rules about more than one call. Nothing runs these functions, which are here to be proved.
 import ./evidence { is_charge, is_evidence, shows_fall, shows_rise }
-import ./roast { Degrees, Detector, Reading, Settings, Summary }
+import ./roast { Degrees, Detector, Event, Reading, Settings, Summary }
 import ./stretches { Fall, Stretch }
+
+// A reading, which may be marked as first crack.
+pub data Input { reading: Reading, is_marked: Bool }
+
+fn give(edit detector: Detector, input: Input) -> List<Event> {
+  if input.is_marked { return detector.add_first_crack(input.reading) }
+  if detector.add(input.reading) is some(event) { [event] } else { [] }
+}
+
+// A mark ends browning if the same reading without it would have left the batch browning, or ended
+// that at the threshold. It changes no other event, and at any other time it changes nothing.
+pub fn mark_only_ends_browning(before: Detector, reading: Reading) -> ProofOnly<Bool> {
+  claim result
+
+  var plain = copy before, marked = copy before
+  confirmed = plain.add(reading) catch _ { return proof_only(true) }
+  _ = marked.add_first_crack(reading) catch _ { return proof_only(false) }
+  if plain.phase() is not :browning and confirmed?.kind != :browning_end {
+    return proof_only(identical(marked, plain))
+  }
+
+  crack = Event {
+    kind: :browning_end,
+    time: reading.time,
+    temperature: reading.temperature,
+    announced: reading.time,
+  }
+
+  proof_only(
+    marked.events == plain.events[..2] + [crack]
+      and marked.phase() is :developing
+      and marked.batch == plain.batch
+      and marked.settings == plain.settings
+      and marked.seen == plain.seen
+      and marked.history == plain.history
+  )
+}
 
 // Stop a roast anywhere, and its events are exactly those that the whole roast had announced by
 // then, whatever readings come later. That includes readings that are refused. In a day, the
 // detector keeps them until the next batch begins, and no later batch announces one any sooner.
-pub fn half_agrees_with_whole(half: Detector, later_readings: [Reading]) -> Bool {
+pub fn half_agrees_with_whole(half: Detector, later_inputs: [Input]) -> Bool {
   claim result
 
   stopped_at = half.latest else return half.events.is_empty()
   var whole = copy half, told = copy half.events
-  for reading in later_readings {
+  for input in later_inputs {
     invariant whole.latest is some(latest) and latest >= stopped_at
     invariant told.filter(event => event.announced <= stopped_at) == half.events
     invariant whole.batch > half.batch or whole.batch == half.batch and whole.events == told
 
-    announced = whole.add(reading) catch _ { none }
-    if announced is some(event) { told.push(event) }
+    told += give(edit whole, input) catch _ { [] }
   }
 
   told.filter(event => event.announced <= stopped_at) == half.events
@@ -25,52 +61,52 @@ pub fn half_agrees_with_whole(half: Detector, later_readings: [Reading]) -> Bool
 }
 
 // Once a batch has a charge or a summary, no reading changes it, short of beginning the next batch.
-pub fn charge_and_summary_are_final(before: Detector, reading: Reading) -> Bool {
+pub fn charge_and_summary_are_final(before: Detector, input: Input) -> Bool {
   claim result
 
   var after = copy before
-  _ = after.add(reading) catch _ { none }
+  _ = give(edit after, input) catch _ { [] }
   after.batch > before.batch
     or (before.charge() is none or after.charge() == before.charge())
       and (before.summary() is none or after.summary() == before.summary())
 }
 
 // The first batch of a day gets just what its readings would get alone.
-pub fn first_batch_is_as_if_alone(settings: Settings, readings: [Reading]) -> Bool {
+pub fn first_batch_is_as_if_alone(settings: Settings, inputs: [Input]) -> Bool {
   claim result
 
   agree_until_next_batch(
     Detector(settings),
     Detector(Settings { ..settings, is_day: false }),
-    readings,
+    inputs,
   )
 }
 
 // So does any batch that `first` begins, whatever the day had been before it.
-pub fn later_batch_is_as_if_alone(before: Detector, first: Reading, readings: [Reading]) -> Bool {
+pub fn later_batch_is_as_if_alone(before: Detector, first: Input, inputs: [Input]) -> Bool {
   claim result
 
   var day = copy before
-  _ = day.add(first) catch _ { none }
+  _ = give(edit day, first) catch _ { [] }
   if day.batch == before.batch { return true }
 
   var alone = Detector(Settings { ..before.settings, is_day: false, is_charged: false })
-  _ = alone.add(first) catch _ { return false }
-  agree_until_next_batch(day, alone, readings)
+  _ = give(edit alone, first) catch _ { return false }
+  agree_until_next_batch(day, alone, inputs)
 }
 
 // Gives the readings to both detectors, and compares them unless the day went on to another batch.
-fn agree_until_next_batch(take day: Detector, take alone: Detector, readings: [Reading]) -> Bool {
+fn agree_until_next_batch(take day: Detector, take alone: Detector, inputs: [Input]) -> Bool {
   proved require day.is_in_step_with(alone) and not alone.settings.is_day
   claim result
 
   batch = day.batch
-  for reading in readings {
+  for input in inputs {
     invariant day.is_in_step_with(alone) and not alone.settings.is_day and day.batch == batch
 
-    announced = day.add(reading) catch _ { none }
+    announced = give(edit day, input) catch _ { [] }
     if day.batch != batch { return true }
-    if announced != (alone.add(reading) catch _ { none }) { return false }
+    if announced != (give(edit alone, input) catch _ { [] }) { return false }
   }
 
   day.events == alone.events
@@ -81,20 +117,17 @@ fn agree_until_next_batch(take day: Detector, take alone: Detector, readings: [R
 
 // A roast leaves the detector just as it would have without its unbelievable readings. That goes
 // for any roast, and so for the events, the rate and the phase after each reading of a longer one.
-pub fn unbelievable_readings_change_nothing(
-  start: Detector,
-  readings: [Reading],
-) -> ProofOnly<Bool> {
+pub fn unbelievable_readings_change_nothing(start: Detector, inputs: [Input]) -> ProofOnly<Bool> {
   claim result
 
   settings = start.settings
   var given_all = copy start, spared = copy start
-  for reading in readings {
+  for input in inputs {
     invariant identical(given_all, spared)
 
-    _ = given_all.add(reading) catch _ { none }
-    if settings.min_temperature <= reading.temperature <= settings.max_temperature {
-      _ = spared.add(reading) catch _ { none }
+    _ = give(edit given_all, input) catch _ { [] }
+    if settings.min_temperature <= input.reading.temperature <= settings.max_temperature {
+      _ = give(edit spared, input) catch _ { [] }
     }
   }
 
@@ -102,13 +135,13 @@ pub fn unbelievable_readings_change_nothing(
 }
 
 // A reading that's sent twice in a row is refused the second time, so it can't confirm itself.
-pub fn repeat_changes_nothing(start: Detector, reading: Reading) -> ProofOnly<Bool> {
+pub fn repeat_changes_nothing(start: Detector, input: Input) -> ProofOnly<Bool> {
   claim result
 
   var once = copy start
-  _ = once.add(reading) catch _ { none }
+  _ = give(edit once, input) catch _ { [] }
   var twice = copy once
-  _ = twice.add(reading) catch _ { return proof_only(identical(twice, once)) }
+  _ = give(edit twice, input) catch _ { return proof_only(identical(twice, once)) }
   proof_only(false)
 }
 

@@ -68,12 +68,15 @@ pub type Detector {
     }
   }
 
-  // No event is dated before the one that it follows, or as late as its own announcement.
-  claim every event in @events { event.time < event.announced }
+  // No event is dated before the one that it follows. Only a first crack is dated as late as its
+  // own announcement, or shares that with the event before.
+  claim every event in @events { event.time < event.announced or event.is_first_crack() }
   claim every i, earlier in @events {
     every j, later in @events {
       if i < j {
-        earlier.time <= later.time and earlier.announced < later.announced
+        earlier.time <= later.time
+          and earlier.announced <= later.announced
+          and (earlier.announced < later.announced or later.is_first_crack())
       }
     }
   }
@@ -121,10 +124,19 @@ pub type Detector {
   // The next event is dated from the mark or from the newest stretch, so neither may reach back.
   claim if @tracker.mark is some(mark) {
     (every event in @events {
-      event.time <= mark.first.time and event.announced <= mark.last.time
+      (event.is_first_crack() or event.time <= mark.first.time)
+        and event.announced <= mark.last.time
     }) and every reading in @evidence.readings() { mark.first.time <= reading.time }
   } else {
     @events.is_empty()
+      or @tracker.phase is :developing and every reading in @evidence.readings() {
+        (every event in @events { event.is_first_crack() or event.time <= reading.time })
+          and if @tracker.charge is some(charge) {
+            charge.to.first.time <= reading.time
+          } else {
+            true
+          }
+      }
   }
 
 pub fn Detector.new(settings: Settings) -> Detector {
@@ -178,7 +190,7 @@ pub fn Detector.add(edit self, reading: Reading) -> ignorable Event?
   // What has been announced is final, and an event is announced by the reading that it names.
   claim if succeeds and not begins_batch {
     if result is some(event) {
-      @events == old @events + [event] and event.announced == reading.time
+      @events == old @events + [event] and event.time < event.announced == reading.time
     } else {
       @events == old @events
     }
@@ -250,21 +262,47 @@ pub fn Detector.add(edit self, reading: Reading) -> ignorable Event?
 // it announces. There are two if it also confirms the end of drying.
 pub fn Detector.add_first_crack(edit self, reading: Reading) -> ignorable List<Event>
     fails Unbelievable | OutOfOrder {
+  claim never panics
+  claim if not (old @settings).believes(reading.temperature) {
+    fails Unbelievable
+  } else if old @latest is some(latest) and reading.time <= latest {
+    fails OutOfOrder
+  } else {
+    succeeds
+  }
+
+  claim if fails { identical(self, old self) }
+
+  // What has been announced is final, and an end of browning is exactly the marked reading.
+  claim if succeeds {
+    @events == if @batch == old @batch { old @events + result } else { result }
+  }
+
+  claim if succeeds {
+    every event in result {
+      event.announced == reading.time
+        and (event.kind is not :browning_end
+          or event.time == reading.time and event.temperature == reading.temperature)
+    }
+  }
+
   // If this very reading confirms the threshold, nobody has been told yet, so the crack replaces
   // it.
   if @add(reading)?.kind == :browning_end { _ = @events.pop() }
 
   if @events.last()?.kind == :dry_end {
-    @tracker.begin(
-      :developing,
-      if @evidence.is_full() { Stretch.of(@evidence.readings()) } else { none },
-    )
-    @events.push(Event {
+    stretch = if @evidence.is_full() { Stretch.of(@evidence.readings()) } else { none }
+    crack = Event {
       kind: :browning_end,
       time: reading.time,
       temperature: reading.temperature,
       announced: reading.time,
-    })
+    }
+
+    prove @events.size == 2
+    @tracker.begin(:developing, stretch)
+    @events.push(crack)
+    prove @events.last() == crack
   }
 
   @events.filter(event => event.announced == reading.time)

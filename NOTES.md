@@ -12,7 +12,7 @@ In a day, the rules on events hold for each batch and its own readings.
 3. One noisy reading is never mistaken for the turning point, a threshold or the dump. Nor is a dip before the beans go in taken for the turning point, or their going in for the dump, unless that dip is a sharp fall of 25° itself, and the detector is given it.
 4. Each event comes at most once, and in order: turning point, end of drying, end of browning, dump. Only the dump can skip any. None is dated before the one that it follows, or after its own announcement.
 5. A reading that's refused changes nothing.
-6. Evidence is readings that agree for the whole of the hold, with no gap among them.
+6. Apart from a mark, evidence is readings that agree for the whole of the hold, with no gap among them.
 7. The detector never stays silent: an event is announced as soon as there is evidence for it.
 8. An ordinary roast gets all four events, close to when they really happened.
 9. Unbelievable readings, however many and wherever they come, change nothing: events, rates and phases are exactly those of the same roast without them.

@@ -54,6 +54,25 @@ The next batch begins with the first reading that's at least `--rest` (60s) afte
 - **`drying`, `browning` and `developing`** run from the charge to the end of drying, on to the end of browning, and on to the dump. An early dump ends its phase, and the later ones are `0:00`.
 - **The shares** are percentages of `total`, so `developing_share` is the development ratio. What had passed at each phase's end is rounded, halves up, so three equal phases give 33.3, 33.4 and 33.3. They're empty if `total` is `0:00`.
 
+## Marking first crack
+
+If your logger writes a word in its `event` column when you hear first crack, `--first-crack WORD` ends browning there. This made-up sample has the row `570,192.1,FC`:
+
+    tmp/roast samples/marked.csv --dry-end 150 --browning-end 205 --first-crack FC
+
+It prints:
+
+      2:25  turning point     98.8°  announced at 3:00
+      5:50  end of drying    151.2°  announced at 6:00
+      9:30  end of browning  192.1°  announced at 9:30
+     12:00  dump             208.3°  announced at 12:20
+
+The cell has to be exactly WORD, in the same letter case, apart from spaces around it. The header needs exactly one column called `event`. The marked row is the first `developing` one in `--curve`, and `--summary` counts development from it. With `--day`, each batch has its own mark.
+
+- **Set `--browning-end` above any first crack that you expect.** A batch with no mark yet ends browning there, and that's never taken back, so a mark that comes afterward is too late.
+- **A mark is used only while the batch is browning.** One that comes before the end of drying is announced, after browning has ended, or with or after the dump's announcement changes nothing, and gets a note on standard error.
+- **A row that's skipped or left out takes its mark with it.** That's one with an empty or unbelievable temperature, with a repeated time, or before `--from`.
+
 ## The library
 
 Copy src/roast/ into your program's src/. It does no input or output, and doesn't read the clock.
@@ -80,6 +99,8 @@ fn main() {
 
 `add` fails with `Unbelievable` if a reading's temperature is out of range, whatever its time, and otherwise with `OutOfOrder` if it isn't later than the last. Neither changes anything, so catch them and go on. `detector.events` has all the events so far. For a probe that gives floats, use `Degrees.from_float(x, :half_even)`.
 
+To mark a reading as first crack, give it to `detector.add_first_crack(reading)` in place of `add`. That refuses the same readings, and returns a list of the events announced, which ends with the end of browning if the mark was used. There are two if the same reading confirms the end of drying.
+
 `detector.charge()` says when the beans went in, once that's known, and `detector.summary()` gives the batch's row from the reading that announces its dump. To follow a day, set `is_day`, and `rest` if you like. `detector.batch` is then the batch's number. The events, the charge and the summary are forgotten when the next batch begins, so keep those that you want:
 
 ```stet
@@ -99,13 +120,14 @@ fn log_sheet(readings: [Reading]) -> List<Summary> {
 
 ## How it decides
 
-Evidence is always a *stretch*: the latest readings, at least two of them, over at least 3 s. A condition has to hold for every reading in the stretch, so a spike can move an event by a few readings, but is never enough for one. All of these numbers are settings.
+Apart from a mark, evidence is always a *stretch*: the latest readings, at least two of them, over at least 3 s. A condition has to hold for every reading in the stretch, so a spike can move an event by a few readings, but is never enough for one. All of these numbers are settings.
 
 | What | When it's confirmed | Its time |
 |-|-|-|
 | The charge, when the beans go in (not an event) | a sharp fall of 25° | the end of the last stretch before the fall |
 | Turning point | a stretch is 2° above the lowest one since the beans went in | the middle of the lowest stretch |
 | End of drying, end of browning | a stretch is at or above your threshold | the start of that stretch |
+| End of browning, by a mark | at once | that of the marked reading |
 | Dump | a sharp fall of 8°, after the turning point | the end of the last stretch before the fall |
 
 - **A sharp fall** is what's lost beyond 15° a minute, so a roast that stalls or cools slowly isn't taken for a dump.
@@ -118,6 +140,7 @@ Evidence is always a *stretch*: the latest readings, at least two of them, over 
 
 - **An open door can pass for the beans going in.** If the empty drum falls sharply by 25° as it preheats, all four events are wrong, and the readings can't settle that. Give `--from` a time when the drum had recovered, at least a stretch before the beans went in. A caller of the library makes a new `Detector` when the roaster is ready, and gives it only the readings from then on.
 - **An early dump** skips the thresholds that weren't reached.
+- **A mark is trusted.** A noisy marked reading gives the event its own temperature. The dump's fall is measured from a stretch that ends at the mark or later, so a mark partway down that fall can delay the dump or hide it.
 - **A dump before the turning point** isn't announced, and no turn is refused as too late or too cold. So the empty drum gets a turning point if it heats up again.
 - **A bounce of 2° that lasts the hold** is the turning point, even partway down the beans' fall. The rest of that fall is then the dump.
 - **`--is-charged` on a start after the turn** gives a false turning point. So does a start before the fall, if the drum is warming.
@@ -127,11 +150,12 @@ Evidence is always a *stretch*: the latest readings, at least two of them, over 
 
 ## What's proved and what's tested
 
-Proved of the library, for any readings and settings. Stretches, gaps and rates are made of just the readings that weren't refused. In a day, what's said of events holds for each batch and its own readings.
+Proved of the library, for any readings, marks and settings. Stretches, gaps and rates are made of just the readings that weren't refused. In a day, what's said of events holds for each batch and its own readings.
 - **Events are final.** An announced event is never changed, and the detector keeps it until the next batch begins. The same goes for a charge and a summary. Wherever you stop a roast or a day, its events are exactly those that the whole of it had announced by then.
-- **They're in order.** Each comes at most once. The turning point is first, and browning never ends unless drying has. No event is dated before the one that it follows, and each is dated before its own announcement.
-- **They rest on evidence.** Each event, and the beans going in, has the stretches that the table asks for, from its own phase. Those last the hold and have no gap, so a shorter burst of noise is never a whole stretch. No stretch from the beans going in to the turning point's announcement was lower than the turning point.
-- **No one reading is enough for an event.** Leave out any reading that you like, and some of the others still show the sharp fall of the beans going in, the rise after the turning point, the threshold being reached, or the sharp fall of the dump. That may be just one reading at each level, so two noisy readings can be enough if they last the hold. The bottom that they show is no earlier than the beans' fall, unless you said that they were in already, and the dump's fall begins no earlier than the date of any other event.
+- **They're in order.** Each comes at most once. The turning point is first, and browning never ends unless drying has. No event is dated before the one that it follows, and each is dated before its own announcement, or at it if it comes from a mark.
+- **A mark ends browning at exactly its reading's time and temperature,** and that reading announces it. It does so whenever the same reading, unmarked, would have left the batch browning or confirmed the threshold for its end. Any other mark changes nothing, and no unmarked reading announces such an event.
+- **Other events rest on evidence.** Each of them, and the beans going in, has the stretches that the table asks for, from its own phase. Those last the hold and have no gap, so a shorter burst of noise is never a whole stretch. No stretch from the beans going in to the turning point's announcement was lower than the turning point.
+- **No one reading is enough for an event,** unless it's marked. Leave out any reading that you like, and some of the others still show the sharp fall of the beans going in, the rise after the turning point, the threshold being reached, or the sharp fall of the dump. That may be just one reading at each level, so two noisy readings can be enough if they last the hold. The bottom that they show is no earlier than the beans' fall, unless you said that they were in already, and the dump's fall begins no earlier than the date of any other event, apart from a mark, whose stretch it may begin in.
 - **The detector never stays silent.** Once a phase has the stretches that the table asks for, the reading that completes them ends that phase. For a threshold, that reading has to come after the one that announced the event before. A fall has to start from a stretch that ends no earlier than that one.
 - **An ordinary roast gets all four events,** if its stretches fall sharply, turn, pass both thresholds and fall sharply again, and do none of those out of turn.
 - **No batch affects another.** Each gets exactly the events, phases, charge and summary, apart from its number, that its own readings would get alone. The next begins exactly when a day has a reading that's the rest or more after a dump's announcement.
@@ -144,11 +168,12 @@ Proved of the library, for any readings and settings. Stretches, gaps and rates 
 The proofs stop at the readings. They don't say that a sharp fall really was the beans going in or being dumped, that a believable reading is true, or that noise leaves any clean stretch.
 
 Only tested:
-- The events' exact times, and the exact temperatures of the thresholds and the dump. Each is proved to be dated within a stretch that confirms it, but not which stretch if several do, or where in it for the turning point. They're compared with a plain model on drawn readings, with ties and gaps.
+- The exact times of events that don't come from a mark, and the exact temperatures of the thresholds and the dump. Each is proved to be dated within a stretch that confirms it, but not which stretch if several do, or where in it for the turning point. They're compared with a plain model on drawn readings, with ties, gaps and marks.
 - Which stretch dates the charge. It's proved to be one that a sharp fall of 25° starts from, and no later than any event. Drawn days are compared with a plain model for that, and for their summaries.
 - That the default settings suit a roast. On made-up noisy roasts, each event has to be within 15 s of the truth. No recording from a real roaster has been tried.
 - The value of the rate of rise. It's compared with a plain model after every reading, at uneven times and across gaps, and with the true rate of the made-up roasts and of steady climbs, however their readings are spaced. A day's is compared with the rate that one long batch would have.
+- That a roast with no mark gets what it did before there were marks. The earlier cases and the plain model still give the same answers, and drawn recordings with no mark print the same with `--first-crack` as without.
 - That the detector's memory doesn't grow with the roast or the day.
-- All of the command, including its notes, how it writes a summary, and which rows it skips for a repeated time or `--from`. Drawn recordings print the same events and curve with any rows sent again, and with any readings before the start.
+- All of the command, including its notes, how it writes a summary, which rows it takes as marked, and which rows it skips for a repeated time or `--from`. Drawn recordings print the same events and curve with any rows sent again, and with any readings before the start.
 
 Checked at run time: that settings are valid, when they're made.

@@ -868,3 +868,19 @@ test "a blank word is a wrong option" with scenarios {
     }
   })
 }
+
+const marked_sample: [u8] = embed "../samples/marked.csv"
+
+test "the marked sample gives what README.md shows" with scenarios {
+  with_tool(() => {
+    command = "--dry-end 150 --browning-end 205 --first-crack FC"
+    expect run_command(command, input: marked_sample.utf8_lossy()) == CommandResult {
+      stdout: [
+        "  2:25  turning point     98.8°  announced at 3:00\n",
+        "  5:50  end of drying    151.2°  announced at 6:00\n",
+        "  9:30  end of browning  192.1°  announced at 9:30\n",
+        " 12:00  dump             208.3°  announced at 12:20\n",
+      ].join(""),
+    }
+  })
+}

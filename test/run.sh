@@ -57,3 +57,11 @@ awk 'BEGIN {
 "$PROGRAM" day.csv --dry-end 150 --browning-end 196 --day --summary > sheet 2> notes
 tail -n +2 sheet | diff expected -
 test ! -s notes
+
+# The same day, with first crack marked 500 seconds after each charge.
+awk 'NR == 1 { print $0 ",event"; next } { print $0 ((NR - 2) % 9000 == 5300 ? ",FC" : ",") }' \
+  day.csv > marked.csv
+"$PROGRAM" marked.csv --dry-end 150 --browning-end 196 --day --summary --first-crack FC \
+  > marked_sheet 2> notes
+sed 's/3:04,2:16/2:40,2:40/; s/27.9,20.6/24.3,24.2/' sheet | diff - marked_sheet
+test ! -s notes

@@ -150,26 +150,25 @@ Apart from a mark, evidence is always a *stretch*: the latest readings, at least
 
 ## What's proved and what's tested
 
-Proved of the library, for any readings, marks and settings. Stretches, gaps and rates are made of just the readings that weren't refused. In a day, what's said of events holds for each batch and its own readings.
+These are proved of the library, for any readings, marks and settings. In a day, what's said of events holds for each batch and its own readings.
 - **Events are final.** An announced event is never changed, and the detector keeps it until the next batch begins. The same goes for a charge and a summary. Wherever you stop a roast or a day, its events are exactly those that the whole of it had announced by then.
 - **They're in order.** Each comes at most once. The turning point is first, and browning never ends unless drying has. No event is dated before the one that it follows, and each is dated before its own announcement, or at it if it comes from a mark.
-- **A mark ends browning at exactly its reading's time and temperature,** and that reading announces it. It does so whenever the same reading, unmarked, would have left the batch browning or confirmed the threshold for its end. Any other mark changes nothing, and no unmarked reading announces such an event.
-- **Other events rest on evidence.** Each of them, and the beans going in, has the stretches that the table asks for, from its own phase. Those last the hold and have no gap, so a shorter burst of noise is never a whole stretch. No stretch from the beans going in to the turning point's announcement was lower than the turning point.
-- **No one reading is enough for an event,** unless it's marked. Leave out any reading that you like, and some of the others still show the sharp fall of the beans going in, the rise after the turning point, the threshold being reached, or the sharp fall of the dump. That may be just one reading at each level, so two noisy readings can be enough if they last the hold. The bottom that they show is no earlier than the beans' fall, unless you said that they were in already, and the dump's fall begins no earlier than the date of any other event, apart from a mark, whose stretch it may begin in.
-- **The detector never stays silent.** Once a phase has the stretches that the table asks for, the reading that completes them ends that phase. For a threshold, that reading has to come after the one that announced the event before. A fall has to start from a stretch that ends no earlier than that one.
-- **An ordinary roast gets all four events,** if its stretches fall sharply, turn, pass both thresholds and fall sharply again, and do none of those out of turn.
-- **No batch affects another.** Each gets exactly the events, phases, charge and summary, apart from its number, that its own readings would get alone. The next begins exactly when a day has a reading that's the rest or more after a dump's announcement.
+- **A mark ends browning at exactly its reading's time and temperature,** and that reading announces it. A mark counts from the reading that announces the end of drying, unless an earlier reading announced the end of browning, or this one or an earlier one announced the dump. Any other mark changes nothing.
+- **Other events rest on evidence.** Each of them, and the charge, has the stretches that the table asks for, and none of those ended before its phase began. They last the hold and have no gap, so a shorter burst of noise is never a whole stretch. The turning point is the lowest stretch from when the charge is confirmed until its own announcement.
+- **No one reading is enough for an event,** unless it's marked. Leave out any reading that you like, and the others still show the charge's fall, the rise after the turning point, the threshold being reached, or the dump's fall, each in its own part of the roast. But it may take just one other reading to show that. So two noisy readings can cause an event if they last the hold, and so can one beside a true reading that has just touched the level.
+- **An event is announced as soon as it has its evidence,** by the reading that completes the stretches in the table. But a threshold waits for the next reading if this one announced another event. And each announcement, even a mark's, starts the dump's fall afresh, so a dump that was already under way can be missed.
+- **An ordinary roast gets all four events.** That's one whose stretches fall sharply, turn, pass both thresholds and fall sharply again, and do none of those out of turn.
+- **No batch affects another's events.** Each gets exactly the events, phases, charge and summary, apart from its number, that its own readings would get alone. In a day, the next batch begins with the first reading that's the rest or more after a dump was announced. So these are the batches that the detector found, and a missed or false dump can still put them out of step with the real ones.
 - **A summary adds up.** There's one exactly when the batch has a dump. Its times, temperatures and shares come from the charge and the events as described above. No length or share is negative, the lengths add up to the total, and any shares to exactly 100.0.
 - **Unbelievable readings change nothing.** Events, rates and phases are exactly those of the same roast without them, and no event has an unbelievable temperature.
-- A reading is refused exactly when it's unbelievable or isn't later than the last. The failure says which, and nothing changes. So a reading that's sent twice in a row counts once.
+- A reading is refused exactly when it's unbelievable or isn't later than the last. The failure says which, and nothing changes. So a reading that's sent twice in a row counts once, and a mark on a refused reading is lost.
 - There's a rate of rise exactly when the latest readings have no gap, and cover the smoothing time with one to spare at each end, whichever batches they're in.
 - Adding a reading never panics, and nor does asking for the rate of rise, the charge or the summary.
 
-The proofs stop at the readings. They don't say that a sharp fall really was the beans going in or being dumped, that a believable reading is true, or that noise leaves any clean stretch.
+The proofs stop at the readings. They don't say that a sharp fall really was the beans going in or being dumped, that a believable reading or a mark is true, or that noise leaves any clean stretch.
 
 Only tested:
-- The exact times of events that don't come from a mark, and the exact temperatures of the thresholds and the dump. Each is proved to be dated within a stretch that confirms it, but not which stretch if several do, or where in it for the turning point. They're compared with a plain model on drawn readings, with ties, gaps and marks.
-- Which stretch dates the charge. It's proved to be one that a sharp fall of 25° starts from, and no later than any event. Drawn days are compared with a plain model for that, and for their summaries.
+- The exact times and temperatures of the charge, the thresholds and the dump, and the exact time of the turning point. A summary's figures rest on those. Each is proved to be dated within a stretch that confirms it, but not which stretch if several do. They're compared with a plain model on drawn roasts and days, with ties, gaps and marks.
 - That the default settings suit a roast. On made-up noisy roasts, each event has to be within 15 s of the truth. No recording from a real roaster has been tried.
 - The value of the rate of rise. It's compared with a plain model after every reading, at uneven times and across gaps, and with the true rate of the made-up roasts and of steady climbs, however their readings are spaced. A day's is compared with the rate that one long batch would have.
 - That a roast with no mark gets what it did before there were marks. The earlier cases and the plain model still give the same answers, and drawn recordings with no mark print the same with `--first-crack` as without.

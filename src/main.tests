@@ -791,20 +791,6 @@ test "the marked row is the first developing one in the curve" with scenarios {
   })
 }
 
-test "a row that's skipped or left out takes its mark with it" with scenarios {
-  with_tool(() => {
-    (extra, stderr) = each(
-      ("37,0,FC\n38,,FC", unbelievable_note(15, "0")),
-      ("37,NaN,FC", unbelievable_note(15, "NaN")),
-      ("36,175,FC", repeated_note(15, 36s)),
-    )
-    expect run_command(by_ear, input: logged([]).replace("\n39,", "\n{extra}\n39,"))
-      == CommandResult { stdout: guessed_events, stderr }
-    expect run_command("{by_ear} --from 0", input: logged([]).replace("\n0,", "\n-3,200,FC\n0,"))
-      == CommandResult { stdout: guessed_events }
-  })
-}
-
 fn unused_note(line_number: Int, reason: Str) -> Text {
   "roast: line {line_number}: this first crack isn't used, since {reason}\n"
 }
@@ -882,5 +868,82 @@ test "the marked sample gives what README.md shows" with scenarios {
         " 12:00  dump             208.3°  announced at 12:20\n",
       ].join(""),
     }
+  })
+}
+
+// ## A mark on a row that isn't used
+
+// Adds rows to a recording, just before the one with this time.
+fn with_rows_before(recording: Str, time: Int, extra: Str) -> Text {
+  recording.replace("\n{time},", "\n{extra}\n{time},")
+}
+
+fn left_out_note(line_number: Int) -> Text { unused_note(line_number, "its reading is left out") }
+
+test "a press on a row of its own gives the sample's development ratio" with scenarios {
+  with_tool(() => {
+    command = "--dry-end 150 --browning-end 205 --first-crack FC --summary"
+    input = marked_sample.utf8_lossy().replace("570,192.1,FC", "570,192.1,\n571,,FC")
+    expect run_command(command, input: input) == CommandResult {
+      stdout: log_sheet(["1,1:00,199.2,1:25,98.8,4:50,3:50,2:20,11:00,208.3,43.9,34.9,21.2"]),
+    }
+  })
+}
+
+test "a skipped row's mark passes, once, to the next reading that's used" with scenarios {
+  with_tool(() => {
+    (extra, stderr) = each(
+      ("36,175,FC", repeated_note(15, 36s)),
+      ("37,,FC", ""),
+      ("soon,,FC", ""),
+      ("36,,FC\n\n38,,FC\n38,,", ""),
+      ("37,,FC\n38,0,", unbelievable_note(16, "0")),
+      ("37,0,FC\n38,,FC", unbelievable_note(15, "0") + left_out_note(15)),
+    )
+    expect run_command(by_ear, input: with_rows_before(logged([]), 39, extra))
+      == CommandResult { stdout: heard_events, stderr }
+  })
+}
+
+test "development is counted from the reading that a mark passes to" with scenarios {
+  with_tool(() => {
+    input = with_rows_before(logged([]), 42, "39,189,FC")
+    expect run_command("{by_ear} --summary", input: input) == CommandResult {
+      stdout: log_sheet(["1,0:03,200.0,0:13,99.0,0:27,0:12,0:12,0:51,205.0,52.9,23.6,23.5"]),
+      stderr: repeated_note(16, 39s),
+    }
+  })
+}
+
+// A mark at 30 s is too early, but one that reached 33 s would be used.
+test "a row that repeats the time of a marked reading passes nothing on" with scenarios {
+  with_tool(() => {
+    early = unused_note(13, "drying hasn't ended")
+    marked = each("29,,\n30,151,FC", "29,,FC\n30,151,")
+    (again, note) = each(("30,151,FC", repeated_note(14, 30s)), ("30.0,,FC", ""))
+    expect run_command(by_ear, input: logged([]).replace("30,151,", "{marked}\n{again}"))
+      == CommandResult { stdout: guessed_events, stderr: early + note }
+  })
+}
+
+test "an unbelievable reading takes its mark with it, and each such mark gets a note"
+    with scenarios {
+  with_tool(() => {
+    wild = each("-1", "NaN")
+    input = with_rows_before(logged([]), 39, "37,{wild},\n38,{wild},FC\n36,{wild},FC")
+    expect run_command(by_ear, input: input) == CommandResult {
+      stdout: guessed_events,
+      stderr: unbelievable_note(15, wild) + left_out_note(16) + left_out_note(17),
+    }
+  })
+}
+
+test "a mark before the replay has begun, or with no reading left, is dropped in silence"
+    with scenarios {
+  with_tool(() => {
+    before = each("-3,200,FC", "-3,,FC", "1,,FC", "1,-1,FC", "1,NaN,FC")
+    input = with_rows_before(logged([]), 0, before) + "61,,FC\n"
+    expect run_command("{by_ear} --from 0", input: input)
+      == CommandResult { stdout: guessed_events }
   })
 }

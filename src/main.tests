@@ -947,3 +947,88 @@ test "a mark before the replay has begun, or with no reading left, is dropped in
       == CommandResult { stdout: guessed_events }
   })
 }
+
+// ## Drawn logs with marks on any kind of row
+
+// What the rules say becomes of a row. An early one comes before the replay has begun.
+type Fate = used | empty | repeated | unbelievable | early
+
+data LogRow { time: Text, temperature: Text, fate: Fate, is_marked: Bool = false }
+
+const short_day: Text = "{by_ear} --day --rest 6s --from 0"
+
+fn log_text(log: [LogRow]) -> Text {
+  "time,temperature,event\n"
+    + log
+      .map(row => "{row.time},{row.temperature},{if row.is_marked { "FC" } else { "" }}\n")
+      .join("")
+}
+
+fn one_of(edit rng: random.Rng, texts: [Text]) -> Text { texts[rng.below(texts.size)] }
+
+// Draws a row that isn't used when it follows the reading at `time`.
+fn unused_row(edit rng: random.Rng, time: Int) -> LogRow {
+  near = "{time + rng.between(-1, 1)}"
+  match rng.below(3) {
+    0 => LogRow { time: one_of(edit rng, [near, near, "", "soon"]), temperature: "", fate: :empty }
+    1 => LogRow { time: "{time}", temperature: "{rng.between(90, 210)}", fate: :repeated }
+    else => LogRow { time: near, temperature: one_of(edit rng, ["-1", "NaN"]), fate: :unbelievable }
+  }
+}
+
+// Draws three batches for `short_day`, with gaps, rows that aren't used, and marks anywhere.
+fn messy_log(edit rng: random.Rng) -> List<LogRow> {
+  var log = List.filled_by(rng.below(4), _ => LogRow { ..unused_row(edit rng, -1), fate: :early })
+  var time = 0
+  for temperature in cracking_roast + cracking_roast + cracking_roast {
+    log.push(LogRow { time: "{time}", temperature: "{temperature}", fate: :used })
+    while rng.chance(0.5) { log.push(unused_row(edit rng, time)) }
+    time += if rng.chance(0.02) { 20 } else { 6 }
+  }
+
+  share_marked = rng.float() / 2
+  for edit row in log { row.is_marked = rng.chance(share_marked) }
+  log
+}
+
+// A plain model. Is this row a reading that's used, with a mark of its own or one that reached it?
+fn counts_as_marked(log: [LogRow], index: Int) -> Bool {
+  if log[index].fate is not :used { return false }
+  if log[index].is_marked { return true }
+
+  previous = log[..index].find_last_where(row => row.fate is :used) else return false
+  passing = log[previous + 1..index].filter(row => row.is_marked and row.fate is :empty | :repeated)
+  passing.any(row => row.time != log[previous].time)
+    or not passing.is_empty() and not counts_as_marked(log, previous)
+}
+
+test "a log is replayed as if each mark were written on the reading that it reaches" (seed: u64)
+    with scenarios {
+  var rng = random.new(seed)
+  log = messy_log(edit rng)
+  tidy = List.filled_by(log.size, i => LogRow { ..log[i], is_marked: counts_as_marked(log, i) })
+  command = "{short_day} {one_of(edit rng, ["", "--curve", "--summary"])}"
+  with_tool(() => {
+    var replayed = run_command(command, input: log_text(log))
+    for i, row in log {
+      note = left_out_note(i + 2)
+      expect replayed.stderr.count(note)
+        == if row.is_marked and row.fate is :unbelievable { 1 } else { 0 }
+      replayed.stderr = replayed.stderr.replace(note, "")
+    }
+
+    expect replayed.exit_code == 0
+    expect replayed == run_command(command, input: log_text(tidy))
+  })
+}
+
+test "sending any rows again, marked or not, changes no event" (seed: u64) with scenarios {
+  var rng = random.new(seed)
+  log = messy_log(edit rng)
+  stuttered = log.flat_map(row => List.filled(rng.between(1, 3), row))
+  with_tool(() => {
+    again = run_command(short_day, input: log_text(stuttered))
+    expect again.exit_code == 0
+    expect again.stdout == run_command(short_day, input: log_text(log)).stdout
+  })
+}

@@ -1,8 +1,7 @@
 # Notes
 
 ## Open questions
-- **Should a mark count after `--browning-end` has been announced?** The ticket says that browning ends at the mark, but also that a batch with no mark ends it as today. Nothing says in advance that a mark is coming, so using a late one would mean taking an event back (rule 1) or holding it back (rules 2, 7 and 15). For now the threshold stands, and the mark gets a note. To have your marks count, set `--browning-end` above any first crack that you expect.
-- **Should a mark count before the end of drying has been announced?** Browning would then end before drying had (rule 4). For now the mark gets a note, and a later mark or the threshold ends browning.
+- **Does a row with an empty temperature "repeat the time" of a marked reading?** The ticket says that a row that does so passes nothing on, but also that an empty one is skipped whatever its time cell holds. For now `570,,FC` just after `570,192.1,FC` is taken for the same press, and passes nothing on. With any other time, or none that can be read, it passes its mark on.
 
 ## Rules that must always hold
 In a day, the rules on events hold for each batch and its own readings.
@@ -16,7 +15,7 @@ In a day, the rules on events hold for each batch and its own readings.
 7. The detector never stays silent: an event is announced as soon as there is evidence for it.
 8. An ordinary roast gets all four events, close to when they really happened.
 9. Unbelievable readings, however many and wherever they come, change nothing: events, rates and phases are exactly those of the same roast without them.
-10. Sending any row twice in a row changes no event, so a noisy reading never confirms itself.
+10. Sending any row twice in a row, marked or not, changes no event, so a noisy reading never confirms itself.
 11. No batch affects another: each gets exactly the events and summary, apart from its number, that its own readings would get alone.
 12. In every summary the three lengths add up to the total, and any shares to exactly 100.0.
 13. Stop a day anywhere, and its events and summaries are exactly those that the whole day had given by then.
@@ -25,8 +24,9 @@ In a day, the rules on events hold for each batch and its own readings.
 
 ## Other rules
 - A reading announces at most one event. If several are due, as when the turning point is above a threshold, they come with the readings that follow. The exception is a marked reading that confirms the end of drying, which announces that and then the end of browning.
-- A mark is used only while the batch is browning, so a second one in a batch does nothing, unless the first was too early. If the marked reading also confirms `--browning-end`, the mark wins. If it confirms the dump, the dump wins (rule 7).
-- A reading whose mark isn't used counts like any other. The command notes each such mark on standard error, with its line and the phase, but not one whose row was skipped or left out.
+- A mark is used only while the batch is browning. It's unused before the end of drying has been announced, or after `--browning-end` has, and a second one in a batch does nothing, unless the first was too early. If the marked reading also confirms `--browning-end`, the mark wins. If it confirms the dump, the dump wins (rule 7).
+- A reading whose mark isn't used counts like any other. The command notes each such mark on standard error, with the phase and the reading's line, even if the mark was passed on from another.
+- A mark that's being passed on waits through any unbelievable readings (rule 9). Without `--from`, one that comes before the first reading passes to that.
 - The WORD of `--first-crack` is taken as it's given, so one with spaces around it marks nothing.
 - The fall of a dump is measured from a stretch that ends with the reading that announced the last event, or a later one. A dump comes first if a threshold is due with the same reading.
 - Unless it comes from a mark, an event's temperature is a level that its whole stretch reached: the highest reading for the turning point, and the lowest for the others.
@@ -48,10 +48,10 @@ In a day, the rules on events hold for each batch and its own readings.
 - A time since the charge stops at about 36,000 years, which is all that a `Duration` holds.
 - There's no rate of rise until the readings cover the smoothing time with one to spare at each end, at first and after a gap.
 - The threshold for drying has to be below the one for browning, and the minimum temperature below the maximum.
-- The command rounds temperatures to a thousandth of a degree, ignores other columns, and skips blank lines and rows with an empty temperature.
+- The command rounds temperatures to a thousandth of a degree, ignores other columns, and skips blank lines. A row with an empty temperature is skipped whatever its time cell holds.
 - A row needs as many cells as the header, and only one column may be called `time` or `temperature`. A cell that begins with a quote runs to its closing quote, even on a later line.
 - The command notes the first of each run of unbelievable readings, with its line and temperature. Any believable reading ends a run, even one that's skipped for its time.
-- Any number outside the range is unbelievable, however large, even `inf`. So is `NaN`, in any letter case and with or without a sign. A time that can't be read is a bad line, whatever its temperature.
+- Any number outside the range is unbelievable, however large, even `inf`. So is `NaN`, in any letter case and with or without a sign. A time that can't be read is a bad line, even with an unbelievable temperature.
 - The beans are taken to go in at the first deep, sharp fall, unless the detector is told that they're in already. In a recording that missed their going in, that's the dump.
 - With `--from`, the replay begins with the first believable reading at or after that time. No reading before that one gets a note, even an unbelievable one at a later time. Once it has begun, a time before `--from` is an earlier time like any other.
 - The command stops at the first bad line, and the events that it has printed stand.

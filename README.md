@@ -71,7 +71,9 @@ The cell has to be exactly WORD, in the same letter case, apart from spaces arou
 
 - **Set `--browning-end` above any first crack that you expect.** A batch with no mark yet ends browning there, and that's never taken back, so a mark that comes afterward is too late.
 - **A mark is used only while the batch is browning.** One that comes before the end of drying is announced, after browning has ended, or with or after the dump's announcement changes nothing, and gets a note on standard error.
-- **A row that's skipped or left out takes its mark with it.** That's one with an empty or unbelievable temperature, with a repeated time, or before `--from`.
+- **The mark of a row that's skipped for an empty temperature or a repeated time passes to the next reading that's used,** even after a gap. So the press can have a row of its own, such as `571,,FC`. That reading counts as marked in every way, once, however many marks reach it. A row that repeats the time of a marked reading passes nothing on.
+- **An unbelievable reading takes its mark with it,** and each such mark gets a note.
+- **A mark is dropped in silence** if it comes before the replay has begun by `--from`, or has no reading left to pass to.
 
 ## The library
 
@@ -161,7 +163,7 @@ These are proved of the library, for any readings, marks and settings. In a day,
 - **No batch affects another's events.** Each gets exactly the events, phases, charge and summary, apart from its number, that its own readings would get alone. In a day, the next batch begins with the first reading that's the rest or more after a dump was announced. So these are the batches that the detector found, and a missed or false dump can still put them out of step with the real ones.
 - **A summary adds up.** There's one exactly when the batch has a dump. Its times, temperatures and shares come from the charge and the events as described above. No length or share is negative, the lengths add up to the total, and any shares to exactly 100.0.
 - **Unbelievable readings change nothing.** Events, rates and phases are exactly those of the same roast without them, and no event has an unbelievable temperature.
-- A reading is refused exactly when it's unbelievable or isn't later than the last. The failure says which, and nothing changes. So a reading that's sent twice in a row counts once, and a mark on a refused reading is lost.
+- A reading is refused exactly when it's unbelievable or isn't later than the last. The failure says which, and nothing changes. So a reading that's sent twice in a row counts once, and the library keeps no mark from a refused reading.
 - There's a rate of rise exactly when the latest readings have no gap, and cover the smoothing time with one to spare at each end, whichever batches they're in.
 - Adding a reading never panics, and nor does asking for the rate of rise, the charge or the summary.
 

@@ -30,31 +30,49 @@ type Output = events | curve | summary
 type Replay {
   detector: Detector,
   output: Output,
-  waits_for: Duration?,        // The time given by --from, until a reading has been used.
-  is_probe_out: Bool = false,  // The latest reading was unbelievable.
-  has_repeated: Bool = false,  // Some row has been skipped for its time.
+  waits_for: Duration?,            // The time given by --from, until a reading has been used.
+  is_probe_out: Bool = false,      // The latest reading was unbelievable.
+  has_repeated: Bool = false,      // Some row has been skipped for its time.
+  is_latest_marked: Bool = false,  // The latest reading that was used counted as marked.
+  is_mark_waiting: Bool = false,   // A skipped row has left its mark for the next reading.
 }
 
-fn Replay.feed(edit self, reading: Reading, is_marked: Bool, line_number: Int) {
+fn Replay.feed(edit self, row: recording.Row, line_number: Int) {
+  match row.content {
+    :reading(reading) => @feed_reading(reading, row.is_marked, line_number)
+    :off_scale(temperature) => @leave_out(temperature, row.is_marked, line_number)
+    :empty(time) => if row.is_marked { @pass_mark_on(time) }
+  }
+}
+
+fn Replay.feed_reading(edit self, reading: Reading, has_own_mark: Bool, line_number: Int) {
   if @waits_for is some(start) and reading.time < start { return }
 
+  is_marked = has_own_mark or @is_mark_waiting
   is_first = @detector.latest is none
   gap = @detector.gap_before(reading.time)
   announced = @detect(reading, is_marked) catch e {
     return match e {
-      roast.Unbelievable(wild) => @leave_out(F64(wild.temperature), line_number)
-      roast.OutOfOrder(late) if late.time == late.latest => @skip_repeat(late.time, line_number)
+      roast.Unbelievable(wild) => @leave_out(F64(wild.temperature), has_own_mark, line_number)
+      roast.OutOfOrder(late) if late.time == late.latest => {
+        @skip_repeat(late.time, line_number)
+        if has_own_mark { @pass_mark_on(late.time) }
+      }
       roast.OutOfOrder(late) => fail late
     }
   }
 
   @waits_for = none
   @is_probe_out = false
+  @is_latest_marked = is_marked
+  @is_mark_waiting = false
   if gap is some(wait) {
     Log.line("roast: no readings for {wait} before {reading.time} (see --max-gap)")
   }
 
-  if is_marked and announced.last()?.kind != :browning_end { @note_unused_mark(line_number) }
+  if is_marked and announced.last()?.kind != :browning_end {
+    note_unused_mark(line_number, why_not_browning(@detector.phase()))
+  }
 
   match @output {
     :events => for event in announced { @print_event(event) }
@@ -67,6 +85,13 @@ fn Replay.feed(edit self, reading: Reading, is_marked: Bool, line_number: Int) {
 fn Replay.detect(edit self, reading: Reading, is_marked: Bool) -> List<Event> {
   if is_marked { return @detector.add_first_crack(reading) }
   if @detector.add(reading) is some(event) { [event] } else { [] }
+}
+
+// Keeps the mark of a skipped row for the next reading that's used. One that repeats the time of a
+// marked reading is the same press, and mustn't mark a second.
+fn Replay.pass_mark_on(edit self, time: Duration?) {
+  is_same_press = @is_latest_marked and time == @detector.latest
+  if @waits_for is none and not is_same_press { @is_mark_waiting = true }
 }
 
 fn Replay.print_event(self, event: Event) {
@@ -91,11 +116,18 @@ fn Replay.print_any_summary(self) {
   Console.print(report.summary_row(summary))
 }
 
-// Notes an unbelievable reading, if it's the first of a run and the replay has begun.
-fn Replay.leave_out(edit self, temperature: F64, line_number: Int) {
-  if @waits_for is not none or replace(edit @is_probe_out, true) { return }
-  hint: LogLine = "see --min-temperature and --max-temperature"
-  Log.line("roast: line {line_number}: {temperature}° isn't believable, so it's left out ({hint})")
+// Once the replay has begun, notes the first of a run of unbelievable readings, and each one's
+// mark.
+fn Replay.leave_out(edit self, temperature: F64, is_marked: Bool, line_number: Int) {
+  if @waits_for is not none { return }
+  if not replace(edit @is_probe_out, true) {
+    hint: LogLine = "see --min-temperature and --max-temperature"
+    Log.line(
+      "roast: line {line_number}: {temperature}° isn't believable, so it's left out ({hint})"
+    )
+  }
+
+  if is_marked { note_unused_mark(line_number, "its reading is left out") }
 }
 
 // Notes a believable reading whose time is repeated, if it's the first in the recording.
@@ -107,14 +139,16 @@ fn Replay.skip_repeat(edit self, time: Duration, line_number: Int) {
   )
 }
 
-fn Replay.note_unused_mark(self, line_number: Int) {
-  reason: LogLine = match @detector.phase() {
+fn note_unused_mark(line_number: Int, reason: LogLine) {
+  Log.line("roast: line {line_number}: this first crack isn't used, since {reason}")
+}
+
+fn why_not_browning(phase: roast.Phase) -> LogLine {
+  match phase {
     :developing => "browning has already ended (at --browning-end, or an earlier mark)"
     :cooling => "the beans have been dumped"
     else => "drying hasn't ended"
   }
-
-  Log.line("roast: line {line_number}: this first crack isn't used, since {reason}")
 }
 
 fn main() -> u8 {
@@ -130,13 +164,7 @@ fn main() -> u8 {
   var parser = recording.Parser.new(options.first_crack)
   {
     io.reader_or_stdin(options.file?.path()).each_line(line => {
-      parsed = parser.add_line(line) catch recording.OffScale(wild) {
-        return replay.leave_out(wild.temperature, parser.line_number())
-      }
-
-      if parsed is some(reading) {
-        replay.feed(reading, parser.is_marked(), parser.line_number())
-      }
+      if parser.add_line(line) is some(row) { replay.feed(row, parser.line_number()) }
     })
 
     parser.end()

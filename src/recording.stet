@@ -2,17 +2,22 @@
 import csv
 import ./roast/roast { Degrees, Reading }
 
-// Floats are read, and then rounded, since loggers write values such as 150.20000000000002.
-data Row { time: F64, temperature: F64 }
+// A row of the recording, which may be marked as first crack.
+pub data Row { content: Content, is_marked: Bool }
 
-Row is csv.Csv
+pub type Content =
+  | reading(Reading)
+  // A temperature that's NaN or too far from zero to be held, so never believable.
+  | off_scale(F64)
+  | empty(Duration?)  // The time of a row with no temperature, if it can be read.
+
+// Floats are read, and then rounded, since loggers write values such as 150.20000000000002.
+data Numbers { time: F64, temperature: F64 }
+
+Numbers is csv.Csv
 
 // A line of the recording can't be used.
 pub data BadLine { message: Text }
-
-// A row's temperature is NaN, or too far from zero to be held, and so isn't in any believable
-// range.
-pub data OffScale { temperature: F64 }
 
 // `crack_word` is what marks first crack in the column named event, if that's to be read.
 pub unique type Parser { rows: csv.LineReader, crack_word: Text? }
@@ -28,29 +33,34 @@ pub fn Parser.new(crack_word: Text? = none) -> Parser {
   Parser { rows: csv.named_line_reader_with(options), crack_word }
 }
 
-// Returns none for the header, a blank line, or a row whose temperature was left empty.
-pub fn Parser.add_line(edit self, line: [u8]) -> Reading? {
+// Returns none for the header, a blank line, or a row that goes on in the next line.
+pub fn Parser.add_line(edit self, line: [u8]) -> Row? {
   match @rows.add_line(line.trim().utf8_lossy()) {
     :need_input => none
     :invalid(reason) => fail BadLine { message: "{reason.message()}" }
     :row => {
       @column("time")
-      if @crack_word is not none { @column("event") }
-      if @rows.row[@column("temperature")].is_blank() { return none }
-
-      row = @rows.decode<Row>(csv.RecordOptions { trim_cells: true }) catch e {
-        fail BadLine { message: "{e.column}: {e.message}" }
-      }
-
-      row.reading()
+      is_marked = @crack_word is some(word) and @cell("event") == word
+      Row { content: @content(), is_marked }
     }
   }
 }
 
-// Is the reading that `add_line` has just returned marked as first crack?
-pub fn Parser.is_marked(self) -> Bool {
-  @crack_word is some(word) and @rows.row[@column("event")].trim() == word
+fn Parser.content(self) -> Content {
+  if @cell("temperature").is_blank() { return :empty(time_in(@cell("time"))) }
+
+  numbers = @rows.decode<Numbers>(csv.RecordOptions { trim_cells: true }) catch e {
+    fail BadLine { message: "{e.column}: {e.message}" }
+  }
+
+  time = Duration.from_float_seconds(numbers.time)
+    else fail BadLine { message: "time: is out of range" }
+  temperature =
+    Degrees.from_float(numbers.temperature, :half_even) else return :off_scale(numbers.temperature)
+  :reading(Reading { time, temperature })
 }
+
+fn time_in(cell: Str) -> Duration? { Duration.from_float_seconds(try cell.to_float()) }
 
 // Fails if the recording stopped in the middle of a row, or had no header with the columns it
 // needs.
@@ -77,9 +87,4 @@ fn Parser.column(self, wanted: Str) -> ignorable Size {
   index
 }
 
-fn Row.reading(self) -> Reading {
-  time = Duration.from_float_seconds(@time) else fail BadLine { message: "time: is out of range" }
-  temperature = Degrees.from_float(@temperature, :half_even)
-    else fail OffScale { temperature: @temperature }
-  Reading { time, temperature }
-}
+fn Parser.cell(self, name: Str) -> Str { @rows.row[@column(name)].trim() }

@@ -1,13 +1,21 @@
 import random
 
-fn readings_in(recording: [u8]) -> List<Reading> {
-  var parser = Parser.new(), readings = List<Reading>()
+fn contents_of(recording: [u8]) -> List<Content> {
+  var parser = Parser.new(), contents = List<Content>()
   for line in recording.split('\n') {
-    if parser.add_line(line) is some(reading) { readings.push(reading) }
+    if parser.add_line(line) is some(row) { contents.push(row.content) }
   }
 
   parser.end()
-  readings
+  contents
+}
+
+fn readings_in(recording: [u8]) -> List<Reading> {
+  contents_of(recording).filter_map(content => match content {
+    :reading(reading) => some(reading)
+    :empty(_) => none
+    :off_scale(_) => panic("a temperature is off the scale")
+  })
 }
 
 fn complaint(text: Str) -> Text {
@@ -25,7 +33,7 @@ test "blank lines and empty temperatures aren't readings" {
 }
 
 test "a row with no temperature is skipped, whatever else is in it" {
-  row = each(",,", ",,first crack", "average,,", "  ")
+  row = each(",,", ",,first crack", "average,,", "  ", "1,\u{a0},")
   expect readings_in("time,temperature,note\n{row}\n2,90,\n")
     == [Reading { time: 2s, temperature: 90 }]
 }
@@ -110,5 +118,5 @@ test complaint {
   "time,temperature\n1e30,90\n" => "time: is out of range"
 }
 
-expect readings_in("time,temperature\n1,1e30\n") fails OffScale { .. }
-expect readings_in("time,temperature\n1,NaN\n") fails OffScale { .. }
+expect contents_of("time,temperature\n1,1e30\n") is [:off_scale(_)]
+expect contents_of("time,temperature\n1,NaN\n") is [:off_scale(_)]

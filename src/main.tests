@@ -1032,3 +1032,35 @@ test "sending any rows again, marked or not, changes no event" (seed: u64) with 
     expect again.stdout == run_command(short_day, input: log_text(log)).stdout
   })
 }
+
+// ## A batch with no first crack
+
+fn no_crack_note(batch: Int = 1, ender: Str = "--browning-end") -> Text {
+  "roast: batch {batch}: no first crack, so browning was ended by {ender}\n"
+}
+
+test "a forgotten press gets a note, and so does a word that matches nothing" with scenarios {
+  with_tool(() => {
+    (word, cell) = each(("FC", ""), ("fc", "FC"))
+    command = "--dry-end 150 --browning-end 205 --first-crack {word} --summary"
+    expect run_command(command, input: marked_sample.utf8_lossy().replace("FC", cell))
+      == CommandResult {
+        stdout: log_sheet(["1,1:00,199.2,1:25,98.8,4:50,5:30,0:40,11:00,208.3,43.9,50.0,6.1"]),
+        stderr: no_crack_note(),
+      }
+  })
+}
+
+test "a batch that's dumped while it's browning had no first crack" with scenarios {
+  with_tool(() => {
+    command = "--dry-end 150 --browning-end 220 --first-crack FC --day --summary --rest 6s"
+    expect run_command(command, input: logged([(39, "FC")]) + logged_rows([], 66))
+      == CommandResult {
+        stdout: log_sheet([
+          "1,0:03,200.0,0:13,99.0,0:27,0:09,0:15,0:51,205.0,52.9,17.7,29.4",
+          "2,1:09,200.0,0:13,99.0,0:27,0:24,0:00,0:51,205.0,52.9,47.1,0.0",
+        ]),
+        stderr: no_crack_note(2, "the dump"),
+      }
+  })
+}

@@ -977,7 +977,7 @@ fn unused_row(edit rng: random.Rng, time: Int) -> LogRow {
 }
 
 // Draws three batches for `short_day`, with gaps, rows that aren't used, and marks anywhere.
-fn messy_log(edit rng: random.Rng) -> List<LogRow> {
+fn messy_log(edit rng: random.Rng, max_share_marked: F64 = 0.5) -> List<LogRow> {
   var log = List.filled_by(rng.below(4), _ => LogRow { ..unused_row(edit rng, -1), fate: :early })
   var time = 0
   for temperature in cracking_roast + cracking_roast + cracking_roast {
@@ -986,7 +986,7 @@ fn messy_log(edit rng: random.Rng) -> List<LogRow> {
     time += if rng.chance(0.02) { 20 } else { 6 }
   }
 
-  share_marked = rng.float() / 2
+  share_marked = rng.float() * max_share_marked
   for edit row in log { row.is_marked = rng.chance(share_marked) }
   log
 }
@@ -1062,5 +1062,42 @@ test "a batch that's dumped while it's browning had no first crack" with scenari
         ]),
         stderr: no_crack_note(2, "the dump"),
       }
+  })
+}
+
+// Picks out the notes that have these words.
+fn notes_with(words: Str, replayed: CommandResult) -> Text {
+  replayed.stderr.lines().filter(line => line.contains(words)).map(line => "{line}\n").join("")
+}
+
+test "wherever a day stops, each batch has left browning at a mark or else got its note" (seed: u64)
+    with scenarios {
+  var rng = random.new(seed)
+  log = messy_log(edit rng, max_share_marked: 0.15)
+  input = log_text(log[..rng.between(0, log.size)])
+
+  // With the higher thresholds, batches are dumped while they're browning, or still drying.
+  levels = one_of(edit rng, [
+    thresholds,
+    "--dry-end 150 --browning-end 220",
+    "--dry-end 215 --browning-end 220",
+  ])
+  command = short_day.replace(thresholds, levels)
+  output = one_of(edit rng, ["", "--curve", "--summary"])
+  with_tool(() => {
+    var expected = ""
+    for batch, events in run_command(command, input: input).stdout.split_text("batch ").list() {
+      [_, _, drying, next, ..] = events.lines() else continue
+      if not drying.contains("end of drying") { continue }
+
+      // Only an event that comes from a mark is dated at its own announcement.
+      if next.words().first() == next.words().last() { continue }
+      expected += no_crack_note(
+        batch,
+        if next.contains("dump") { "the dump" } else { "--browning-end" },
+      )
+    }
+
+    expect notes_with("no first crack", run_command("{command} {output}", input: input)) == expected
   })
 }

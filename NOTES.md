@@ -21,12 +21,14 @@ In a day, the rules on events hold for each batch and its own readings.
 13. Stop a day anywhere, and its events and summaries are exactly those that the whole day had given by then.
 14. An end of browning that comes from a mark has exactly the marked reading's time and temperature.
 15. A roast with no mark gets exactly the events, curve and summary that it got before there were marks.
+16. With `--first-crack`, every batch that leaves browning does so at a mark, or else gets the note that it had no first crack.
 
 ## Other rules
 - A reading announces at most one event. If several are due, as when the turning point is above a threshold, they come with the readings that follow. The exception is a marked reading that confirms the end of drying, which announces that and then the end of browning.
 - A mark is used only while the batch is browning. It's unused before the end of drying has been announced, or after `--browning-end` has, and a second one in a batch does nothing, unless the first was too early. If the marked reading also confirms `--browning-end`, the mark wins. If it confirms the dump, the dump wins (rule 7).
 - A reading whose mark isn't used counts like any other. The command notes each such mark on standard error, with the phase and the reading's line, even if the mark was passed on from another.
 - A mark that's being passed on waits through any unbelievable readings (rule 9). Without `--from`, one that comes before the first reading passes to that.
+- A batch that's dumped before its drying has ended never leaves browning, so it gets no note that it had no first crack.
 - The WORD of `--first-crack` is taken as it's given, so one with spaces around it marks nothing.
 - The fall of a dump is measured from a stretch that ends with the reading that announced the last event, or a later one. A dump comes first if a threshold is due with the same reading.
 - Unless it comes from a mark, an event's temperature is a level that its whole stretch reached: the highest reading for the turning point, and the lowest for the others.

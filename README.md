@@ -70,6 +70,7 @@ It prints:
 The cell has to be exactly WORD, in the same letter case, apart from spaces around it. The header needs exactly one column called `event`. The marked row is the first `developing` one in `--curve`, and `--summary` counts development from it. With `--day`, each batch has its own mark.
 
 - **Set `--browning-end` above any first crack that you expect.** A batch with no mark yet ends browning there, and that's never taken back, so a mark that comes afterward is too late.
+- **A batch whose browning is ended by `--browning-end` or by the dump gets a note** then, with its number and the words "no first crack". So a forgotten press, or a mistyped WORD, doesn't pass for a real one.
 - **A mark is used only while the batch is browning.** One that comes before the end of drying is announced, after browning has ended, or with or after the dump's announcement changes nothing, and gets a note on standard error.
 - **The mark of a row that's skipped for an empty temperature or a repeated time passes to the next reading that's used,** even after a gap. So the press can have a row of its own, such as `571,,FC`. That reading counts as marked in every way, once, however many marks reach it. A row that repeats the time of a marked reading passes nothing on.
 - **An unbelievable reading takes its mark with it,** and each such mark gets a note.
@@ -173,7 +174,7 @@ Only tested:
 - The exact times and temperatures of the charge, the thresholds and the dump, and the exact time of the turning point. A summary's figures rest on those. Each is proved to be dated within a stretch that confirms it, but not which stretch if several do. They're compared with a plain model on drawn roasts and days, with ties, gaps and marks.
 - That the default settings suit a roast. On made-up noisy roasts, each event has to be within 15 s of the truth. No recording from a real roaster has been tried.
 - The value of the rate of rise. It's compared with a plain model after every reading, at uneven times and across gaps, and with the true rate of the made-up roasts and of steady climbs, however their readings are spaced. A day's is compared with the rate that one long batch would have.
-- That a roast with no mark gets what it did before there were marks. The earlier cases and the plain model still give the same answers, and drawn recordings with no mark print the same with `--first-crack` as without.
+- That a roast with no mark gets what it did before there were marks. The earlier cases and the plain model still give the same answers, and drawn recordings with no mark print the same with `--first-crack` as without, apart from the note that there was no first crack.
 - That the detector's memory doesn't grow with the roast or the day.
 - All of the command, including its notes, how it writes a summary, which rows it takes as marked, and which rows it skips for a repeated time or `--from`. Drawn recordings print the same events and curve with any rows sent again, and with any readings before the start.
 

@@ -30,6 +30,7 @@ type Output = events | curve | summary
 type Replay {
   detector: Detector,
   output: Output,
+  expects_marks: Bool,             // --first-crack was given.
   waits_for: Duration?,            // The time given by --from, until a reading has been used.
   is_probe_out: Bool = false,      // The latest reading was unbelievable.
   has_repeated: Bool = false,      // Some row has been skipped for its time.
@@ -50,6 +51,7 @@ fn Replay.feed_reading(edit self, reading: Reading, has_own_mark: Bool, line_num
 
   is_marked = has_own_mark or @is_mark_waiting
   is_first = @detector.latest is none
+  was_browning = @detector.phase() is :browning
   gap = @detector.gap_before(reading.time)
   announced = @detect(reading, is_marked) catch e {
     return match e {
@@ -70,8 +72,13 @@ fn Replay.feed_reading(edit self, reading: Reading, has_own_mark: Bool, line_num
     Log.line("roast: no readings for {wait} before {reading.time} (see --max-gap)")
   }
 
-  if is_marked and announced.last()?.kind != :browning_end {
-    note_unused_mark(line_number, why_not_browning(@detector.phase()))
+  is_first_crack = is_marked and announced.last()?.kind == :browning_end
+  if not is_first_crack {
+    if is_marked {
+      note_unused_mark(line_number, why_not_browning(@detector.phase()))
+    }
+
+    if @expects_marks and was_browning and not announced.is_empty() { @note_no_first_crack() }
   }
 
   match @output {
@@ -139,6 +146,11 @@ fn Replay.skip_repeat(edit self, time: Duration, line_number: Int) {
   )
 }
 
+fn Replay.note_no_first_crack(self) {
+  cause: LogLine = if @detector.phase() is :cooling { "the dump" } else { "--browning-end" }
+  Log.line("roast: batch {@detector.batch}: no first crack, so browning was ended by {cause}")
+}
+
 fn note_unused_mark(line_number: Int, reason: LogLine) {
   Log.line("roast: line {line_number}: this first crack isn't used, since {reason}")
 }
@@ -156,6 +168,7 @@ fn main() -> u8 {
   var replay = Replay {
     detector: Detector(options.settings),
     output: if options.curve { :curve } else if options.summary { :summary } else { :events },
+    expects_marks: options.first_crack is not none,
     waits_for: options.from.map(
       seconds => Duration.from_float_seconds(seconds) else panic("Seconds is in range")
     ),

@@ -739,6 +739,7 @@ test "each batch of a day has its own mark, or else the threshold" with scenario
         "2,1:09,200.0,0:13,99.0,0:27,0:15,0:09,0:51,205.0,52.9,29.5,17.6",
         "3,2:15,200.0,0:13,99.0,0:27,0:12,0:12,0:51,205.0,52.9,23.6,23.5",
       ]),
+      stderr: no_crack_note(2),
     }
   })
 }
@@ -802,7 +803,7 @@ test "a mark that's too early or too late gets a note, and changes nothing" with
     expect run_command(by_ear, input: logged([(30, "FC"), (51, "FC"), (60, "FC")]))
       == CommandResult {
         stdout: guessed_events,
-        stderr: early + late + unused_note(22, "the beans have been dumped"),
+        stderr: early + no_crack_note() + late + unused_note(22, "the beans have been dumped"),
       }
 
     expect run_command(by_ear, input: logged([(30, "FC"), (39, "FC"), (51, "FC")]))
@@ -821,14 +822,18 @@ test "a mark is used on the row that confirms either threshold" with scenarios {
   })
 }
 
-test "a roast with no mark prints just what it does without --first-crack" (seed: u64)
+test "with no mark, --first-crack adds only the note that there was none" (seed: u64)
     with scenarios {
   var rng = random.new(seed)
   input = "time,temperature,event\n" + rows(noisy_roast(edit rng)).replace("\n", ",fc\n")
   output = rng.choice(["", "--curve", "--summary"]) else panic("there are three")
   with_tool(() => {
-    expect run_command("{by_ear} {output}", input: input)
-      == run_command("{thresholds} {output}", input: input)
+    var replayed = run_command("{by_ear} {output}", input: input)
+    for cause in ["--browning-end", "the dump"] {
+      replayed.stderr = replayed.stderr.replace(no_crack_note(1, cause), "")
+    }
+
+    expect replayed == run_command("{thresholds} {output}", input: input)
   })
 }
 
@@ -922,7 +927,7 @@ test "a row that repeats the time of a marked reading passes nothing on" with sc
     marked = each("29,,\n30,151,FC", "29,,FC\n30,151,")
     (again, note) = each(("30,151,FC", repeated_note(14, 30s)), ("30.0,,FC", ""))
     expect run_command(by_ear, input: logged([]).replace("30,151,", "{marked}\n{again}"))
-      == CommandResult { stdout: guessed_events, stderr: early + note }
+      == CommandResult { stdout: guessed_events, stderr: early + note + no_crack_note() }
   })
 }
 
@@ -933,7 +938,7 @@ test "an unbelievable reading takes its mark with it, and each such mark gets a 
     input = with_rows_before(logged([]), 39, "37,{wild},\n38,{wild},FC\n36,{wild},FC")
     expect run_command(by_ear, input: input) == CommandResult {
       stdout: guessed_events,
-      stderr: unbelievable_note(15, wild) + left_out_note(16) + left_out_note(17),
+      stderr: unbelievable_note(15, wild) + left_out_note(16) + left_out_note(17) + no_crack_note(),
     }
   })
 }
@@ -944,7 +949,7 @@ test "a mark before the replay has begun, or with no reading left, is dropped in
     before = each("-3,200,FC", "-3,,FC", "1,,FC", "1,-1,FC", "1,NaN,FC")
     input = with_rows_before(logged([]), 0, before) + "61,,FC\n"
     expect run_command("{by_ear} --from 0", input: input)
-      == CommandResult { stdout: guessed_events }
+      == CommandResult { stdout: guessed_events, stderr: no_crack_note() }
   })
 }
 
@@ -1035,8 +1040,8 @@ test "sending any rows again, marked or not, changes no event" (seed: u64) with 
 
 // ## A batch with no first crack
 
-fn no_crack_note(batch: Int = 1, ender: Str = "--browning-end") -> Text {
-  "roast: batch {batch}: no first crack, so browning was ended by {ender}\n"
+fn no_crack_note(batch: Int = 1, cause: Str = "--browning-end") -> Text {
+  "roast: batch {batch}: no first crack, so browning was ended by {cause}\n"
 }
 
 test "a forgotten press gets a note, and so does a word that matches nothing" with scenarios {

@@ -1106,3 +1106,36 @@ test "wherever a day stops, each batch has left browning at a mark or else got i
     expect notes_with("no first crack", run_command("{command} {output}", input: input)) == expected
   })
 }
+
+// ## The empty drum
+
+fn empty_drum_note(batch: Int) -> Text {
+  "roast: batch {batch}: the turn is at or above --dry-end, so this may be the empty drum\n"
+}
+
+test "the sample day gets a note when too long a rest puts it out of step" with scenarios {
+  with_tool(() => {
+    expect run_command("{thresholds} --day --summary --rest 4m", input: sample_day.utf8_lossy())
+      == CommandResult {
+        stdout: log_sheet([
+          "1,1:00,199.2,1:25,98.8,4:50,4:10,2:00,11:00,208.3,43.9,37.9,18.2",
+          "2,26:50,207.6,0:35,157.9,1:00,1:30,0:50,3:20,199.6,30.0,45.0,25.0",
+        ]),
+        stderr: empty_drum_note(2),
+      }
+  })
+}
+
+test "a turning point at exactly --dry-end may be the empty drum" with scenarios {
+  with_tool(() => {
+    drum = [206, 205, 175, 160, 150, 150, 156, 170, 185, 197, 200, 200, 200, 150, 120]
+    input = logged([]) + rows(spaced(66s, 3s, drum)).replace("\n", ",\n")
+    expect run_command("{thresholds} --day --summary --rest 6s", input: input) == CommandResult {
+      stdout: log_sheet([
+        "1,0:03,200.0,0:13,99.0,0:27,0:15,0:09,0:51,205.0,52.9,29.5,17.6",
+        "2,1:09,205.0,0:10,150.0,0:18,0:06,0:09,0:33,200.0,54.5,18.2,27.3",
+      ]),
+      stderr: empty_drum_note(2),
+    }
+  })
+}

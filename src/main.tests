@@ -1139,3 +1139,28 @@ test "a turning point at exactly --dry-end may be the empty drum" with scenarios
     }
   })
 }
+
+test "just the turns at or above --dry-end get that note, as they're announced" (
+  seed: u64,
+  is_day: Bool,
+) with scenarios {
+  var rng = random.new(seed)
+  bottoms = List.filled_by(3, _ => one_of(edit rng, ["99", "149.999", "150", "150.001", "175"]))
+  cells = bottoms
+    .map(low => "230 230 {low} {low} 180 185 200 210 210 170 170 200")
+    .join(" ")
+    .words()
+    .list()
+  lines = List.filled_by(rng.between(0, cells.size), i => "{3 * i},{cells[i]}\n")
+  input = "time,temperature\n" + lines.join("")
+  command = "{thresholds} --rest 6s {if is_day { "--day" } else { "" }}"
+  output = one_of(edit rng, ["", "--curve", "--summary"])
+  with_tool(() => {
+    var expected = ""
+    for i in 0..run_command(command, input: input).stdout.count("turning point") {
+      if bottoms[i] is not "99" | "149.999" { expected += empty_drum_note(i + 1) }
+    }
+
+    expect notes_with("empty drum", run_command("{command} {output}", input: input)) == expected
+  })
+}

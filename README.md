@@ -149,6 +149,7 @@ Apart from a mark, evidence is always a *stretch*: the latest readings, at least
 - **`--is-charged` on a start after the turn** gives a false turning point. So does a start before the fall, if the drum is warming.
 - **Beans that go in during the rest are missed,** and so are those that go in before the new batch has a stretch. Choose a `--rest` that's over before you charge, but not until the drum has stopped falling sharply from the dump.
 - **One missed or false fall can put later batches out of step.** A dump then passes for a charge, the reheating drum for a roast, and the next charge for its dump. An open door between batches can do that too. Replay the rest of the day with `--from`, which numbers its batches from 1 again.
+- **A cooler empty drum gets no note.** A turning point at or above `--dry-end` gets one when it's announced, with or without `--day`, which has the batch's number and says that it "may be the empty drum". The batch still gets its events and its row. An empty drum that turns below `--dry-end` passes for a roast.
 - **Times are trusted,** even one far in the future. The readings that follow it are then out of order.
 
 ## What's proved and what's tested

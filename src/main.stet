@@ -81,6 +81,8 @@ fn Replay.feed_reading(edit self, reading: Reading, has_own_mark: Bool, line_num
     if @expects_marks and was_browning and not announced.is_empty() { @note_no_first_crack() }
   }
 
+  for event in announced { @note_any_empty_drum(event) }
+
   match @output {
     :events => for event in announced { @print_event(event) }
     :curve => @print_curve_row(reading, is_first)
@@ -144,6 +146,14 @@ fn Replay.skip_repeat(edit self, time: Duration, line_number: Int) {
   Log.line(
     "roast: line {line_number}: the time {time} is repeated, so this row and any like it are skipped"
   )
+}
+
+// Beans would usually have cooled the probe to well below the end of drying.
+fn Replay.note_any_empty_drum(self, event: Event) {
+  if event.kind is :turning_point and event.temperature >= @detector.settings.dry_end {
+    reason: LogLine = "the turn is at or above --dry-end"
+    Log.line("roast: batch {@detector.batch}: {reason}, so this may be the empty drum")
+  }
 }
 
 fn Replay.note_no_first_crack(self) {

@@ -1164,3 +1164,28 @@ test "just the turns at or above --dry-end get that note, as they're announced" 
     expect notes_with("empty drum", run_command("{command} {output}", input: input)) == expected
   })
 }
+
+// ## A logger that's started at the charge
+
+const late_charge_note: Text = "roast: batch 1: the charge may be late, and its temperature too low"
+  + " (if the replay starts as the beans go in, use --is-charged)\n"
+
+test "a replay that starts at the charge gets a note, and its advice helps" with scenarios {
+  with_tool(() => {
+    command = "{thresholds} --summary --from 60"
+    expect run_command(command, input: marked_sample.utf8_lossy()) == CommandResult {
+      stdout: log_sheet(["1,1:10,165.8,1:15,98.8,4:40,4:10,2:00,10:50,208.3,43.1,38.4,18.5"]),
+      stderr: late_charge_note,
+    }
+
+    expect run_command("{command} --is-charged", input: marked_sample.utf8_lossy())
+      == CommandResult {
+        stdout: log_sheet(["1,1:00,,1:25,98.8,4:50,4:10,2:00,11:00,208.3,43.9,37.9,18.2"]),
+      }
+
+    expect run_command("{thresholds} --summary --from 3", input: logged([])) == CommandResult {
+      stdout: log_sheet(["1,0:06,150.0,0:10,99.0,0:24,0:15,0:09,0:48,205.0,50.0,31.3,18.7"]),
+      stderr: late_charge_note,
+    }
+  })
+}

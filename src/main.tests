@@ -969,7 +969,7 @@ fn log_text(log: [LogRow]) -> Text {
       .join("")
 }
 
-fn one_of(edit rng: random.Rng, texts: [Text]) -> Text { texts[rng.below(texts.size)] }
+fn one_of<T: Copy>(edit rng: random.Rng, items: [T]) -> T { items[rng.below(items.size)] }
 
 // Draws a row that isn't used when it follows the reading at `time`.
 fn unused_row(edit rng: random.Rng, time: Int) -> LogRow {
@@ -1187,5 +1187,48 @@ test "a replay that starts at the charge gets a note, and its advice helps" with
       stdout: log_sheet(["1,0:06,150.0,0:10,99.0,0:24,0:15,0:09,0:48,205.0,50.0,31.3,18.7"]),
       stderr: late_charge_note,
     }
+  })
+}
+
+test "just batch 1's row gets that note, if its charge is soon after a hotter first reading" (
+  seed: u64,
+) with scenarios {
+  var rng = random.new(seed)
+  max_gap = rng.between(10, 30) * 1s
+  wait = max_gap + one_of(edit rng, [-6s, -1ms, 0s, 1ms, 20s])
+  excess = roast.Degrees.units(one_of(edit rng, [-30_000, 0, 4_999, 5_000, 5_001, 30_000]))
+
+  // Both batches have a first reading that's `excess` above their charge, and `wait` before it.
+  from = rng.between(-100, 100)
+  var readings = spaced((from - 1) * 1s, 1s, [rng.between(100, 300), 999])
+  for start in [(from + 1) * 1s, (from + 300) * 1s] {
+    readings.push(Reading { time: start, temperature: 200 + excess })
+    readings += spaced(start + wait - 3s, 3s, short_roast)
+  }
+
+  command = "{thresholds} --day --from {from} --max-gap {max_gap}"
+  with_tool(() => {
+    replayed = run_command("{command} --summary", input: recorded(readings))
+    expect replayed.stdout.lines().size == 3
+    expect notes_with("may be late", replayed)
+      == if wait <= max_gap and excess >= 5 { late_charge_note } else { "" }
+
+    // There's no note unless a row with a charge temperature is printed.
+    unfinished = run_command("{command} --summary", input: recorded(readings[..21]))
+    expect notes_with("may be late", unfinished) == ""
+    for other in ["", "--curve", "--summary --is-charged"] {
+      expect notes_with("may be late", run_command("{command} {other}", input: recorded(readings)))
+        == ""
+    }
+  })
+}
+
+test "a charge may be further below the first reading than a temperature can hold" with scenarios {
+  with_tool(() => {
+    far = 9_000_000_000_000_000
+    command = "{thresholds} --summary --min-temperature {-far} --max-temperature {far}"
+    replayed =
+      run_command(command, input: every_3s([far] + short_roast.map(degrees => degrees - far)))
+    expect replayed.exit_code == 0 and replayed.stderr == late_charge_note
   })
 }

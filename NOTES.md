@@ -57,4 +57,4 @@ In a day, the rules on events hold for each batch and its own readings.
 - The beans are taken to go in at the first deep, sharp fall, unless the detector is told that they're in already. In a recording that missed their going in, that's the dump.
 - With `--from`, the replay begins with the first believable reading at or after that time. No reading before that one gets a note, even an unbelievable one at a later time. Once it has begun, a time before `--from` is an earlier time like any other.
 - The command stops at the first bad line, and the events that it has printed stand.
-- The command notes each gap on standard error, and says there if the whole recording has no turning point, or its last batch has one but no dump, unless a bad line stopped it. It advises `--is-charged` only for a start during the beans' fall. No note changes the exit code.
+- The command notes each gap on standard error, and says there if the whole recording has no turning point, or its last batch has one but no dump, unless a bad line stopped it. It advises `--is-charged` only for a start at the charge or during the beans' fall. No note changes the exit code.

@@ -136,6 +136,7 @@ Apart from a mark, evidence is always a *stretch*: the latest readings, at least
 - **A sharp fall** is what's lost beyond 15° a minute, so a roast that stalls or cools slowly isn't taken for a dump.
 - **The rate of rise** is the slope of a least-squares line through 30 s of readings, each replaced by the median of itself and its neighbors. So the line ends one reading before the newest. Events don't wait for it.
 - **A gap** is more than 15 s with no reading. Nothing is filled in. The stretch and the rate start afresh, and the phase is kept. For a log that was kept by hand, raise `--max-gap`.
+- **If your logger is started at the charge,** pass `--is-charged`. Otherwise there's no stretch before the fall, and the charge's time and temperature come from partway down it. With `--summary`, batch 1's row gets a note that the "charge may be late" if it's at most `--max-gap` after the first reading used, and 5° or more below it.
 - **If the recording starts during the beans' fall,** pass `--is-charged` in case too little of the fall is in it. The first rise is then taken for the turning point.
 - **A believable reading** is from `--min-temperature` (1°) to `--max-temperature` (600°), both included. Any other, including `NaN`, is left out as if it had never been sent, so it has no row in `--curve`, and a long run of them makes a gap. If your probe sends a number in that range when it fails, such as 32, narrow the range.
 

@@ -32,6 +32,7 @@ type Replay {
   output: Output,
   expects_marks: Bool,             // --first-crack was given.
   waits_for: Duration?,            // The time given by --from, until a reading has been used.
+  first: Reading? = none,          // The first reading that was used.
   is_probe_out: Bool = false,      // The latest reading was unbelievable.
   has_repeated: Bool = false,      // Some row has been skipped for its time.
   is_latest_marked: Bool = false,  // The latest reading that was used counted as marked.
@@ -64,6 +65,7 @@ fn Replay.feed_reading(edit self, reading: Reading, has_own_mark: Bool, line_num
     }
   }
 
+  if is_first { @first = reading }
   @waits_for = none
   @is_probe_out = false
   @is_latest_marked = is_marked
@@ -123,6 +125,21 @@ fn Replay.print_any_summary(self) {
   summary = @detector.summary() else return
   if summary.batch == 1 { Console.print(report.summary_header) }
   Console.print(report.summary_row(summary))
+  if summary.batch == 1 and @may_be_late(summary.charge) {
+    hint: LogLine = "if the replay starts as the beans go in, use --is-charged"
+    Log.line("roast: batch 1: the charge may be late, and its temperature too low ({hint})")
+  }
+}
+
+const late_charge_fall: roast.Degrees = 5
+
+// If the replay has no stretch before the beans' fall, its charge is taken from partway down that.
+fn Replay.may_be_late(self, charge: roast.Charge) -> Bool {
+  @first is some(first)
+    and charge.time - first.time <= @detector.settings.max_gap
+    and charge.temperature is some(charged_at)
+    and charged_at.checked_add(late_charge_fall) is some(level)
+    and first.temperature >= level
 }
 
 // Once the replay has begun, notes the first of a run of unbelievable readings, and each one's

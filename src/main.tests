@@ -1232,3 +1232,16 @@ test "a charge may be further below the first reading than a temperature can hol
     expect replayed.exit_code == 0 and replayed.stderr == late_charge_note
   })
 }
+
+// ## A huge number
+
+test "a number that's too large for a float is left out like any other" with scenarios {
+  with_tool(() => {
+    input = with_rows_before(logged([]), 36, "34,1e400,\n35,-1e400,")
+    expect run_command(thresholds, input: with_rows_before(input, 39, "37,{"9".repeat(400)},"))
+      == CommandResult {
+        stdout: guessed_events,
+        stderr: unbelievable_note(14, "Infinity") + unbelievable_note(17, "Infinity"),
+      }
+  })
+}

@@ -105,18 +105,27 @@ test "a time or a temperature that could be read in two ways is refused" {
 }
 
 test complaint {
-  "time,temperature\n"          => ""
-  ""                            => "expected a header with the columns time and temperature"
-  "0,200\n"                     => "expected a header with the columns time and temperature"
-  "0,200\n1,199\n"              => "time: there's no column with this name"
-  "time,bt\n1,199\n"            => "temperature: there's no column with this name"
-  "time,temperature\n1,hot\n"   => "temperature: must be a number"
-  "time,temperature\nNaN,NaN\n" => "time: is out of range"
-  "time,temperature\n,90\n"     => "time: is empty, but must be a number"
-  "time,temperature\n1,90,5\n"  => "a row has a different number of cells than the header"
-  "time,temperature\n1,\"90\n"  => "a quote isn't closed"
-  "time,temperature\n1e30,90\n" => "time: is out of range"
+  "time,temperature\n"           => ""
+  ""                             => "expected a header with the columns time and temperature"
+  "0,200\n"                      => "expected a header with the columns time and temperature"
+  "0,200\n1,199\n"               => "time: there's no column with this name"
+  "time,bt\n1,199\n"             => "temperature: there's no column with this name"
+  "time,temperature\n1,hot\n"    => "temperature: must be a number"
+  "time,temperature\n1,1e400x\n" => "temperature: must be a number"
+  "time,temperature\nx,1e400\n"  => "time: must be a number"
+  "time,temperature\n1e400,90\n" => "time: must be a number"
+  "time,temperature\nNaN,NaN\n"  => "time: is out of range"
+  "time,temperature\n,90\n"      => "time: is empty, but must be a number"
+  "time,temperature\n1,90,5\n"   => "a row has a different number of cells than the header"
+  "time,temperature\n1,\"90\n"   => "a quote isn't closed"
+  "time,temperature\n1e30,90\n"  => "time: is out of range"
 }
 
 expect contents_of("time,temperature\n1,1e30\n") is [:off_scale(_)]
 expect contents_of("time,temperature\n1,NaN\n") is [:off_scale(_)]
+
+test "a number of any size is off the scale, and keeps its sign" {
+  (sign, infinity) = each(("", F64.infinity()), ("+", F64.infinity()), ("-", -F64.infinity()))
+  digits: Text = each("1.8e308", ".1E+400", "1e{"9".repeat(30)}", "{"9".repeat(400)}.5")
+  expect contents_of("time,temperature,note\n1, {sign}{digits} ,\n") == [:off_scale(infinity)]
+}

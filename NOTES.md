@@ -53,7 +53,7 @@ In a day, the rules on events hold for each batch and its own readings.
 - The command rounds temperatures to a thousandth of a degree, ignores other columns, and skips blank lines. A row with an empty temperature is skipped whatever its time cell holds.
 - A row needs as many cells as the header, and only one column may be called `time` or `temperature`. A cell that begins with a quote runs to its closing quote, even on a later line.
 - The command notes the first of each run of unbelievable readings, with its line and temperature. Any believable reading ends a run, even one that's skipped for its time.
-- Any number outside the range is unbelievable, however large, even `inf`. So is `NaN`, in any letter case and with or without a sign. A time that can't be read is a bad line, even with an unbelievable temperature.
+- Any number outside the range is unbelievable, however large, even `1e400` or `inf`. So is `NaN`, in any letter case and with or without a sign. The note shows a number that's too large for a float as `Infinity` or `-Infinity`. Text that's no number, such as `1e400x`, is a bad line. A time that can't be read is a bad line, even with an unbelievable temperature.
 - The beans are taken to go in at the first deep, sharp fall, unless the detector is told that they're in already. In a recording that missed their going in, that's the dump.
 - With `--from`, the replay begins with the first believable reading at or after that time. No reading before that one gets a note, even an unbelievable one at a later time. Once it has begun, a time before `--from` is an earlier time like any other.
 - The command stops at the first bad line, and the events that it has printed stand.

@@ -12,9 +12,29 @@ pub type Content =
   | empty(Duration?)  // The time of a row with no temperature, if it can be read.
 
 // Floats are read, and then rounded, since loggers write values such as 150.20000000000002.
-data Numbers { time: F64, temperature: F64 }
+data Numbers { time: F64, temperature: Unbounded }
 
 Numbers is csv.Csv
+
+// It's read as a float is, but a number that's too large for one is infinite, and isn't refused.
+data Unbounded { value: F64 }
+
+Unbounded is Shown, FromText {
+  misfit = "must be a number"
+
+  fn text(self) -> Text { "{@value}" }
+
+  fn read(text: Str) -> Unbounded? {
+    value = text.parse_float() catch e {
+      match e {
+        :too_large => if text.starts_with("-") { -F64.infinity() } else { F64.infinity() }
+        :malformed => try text.bytes.to_inf_or_nan()
+      }
+    }
+
+    Unbounded { value }
+  }
+}
 
 // A line of the recording can't be used.
 pub data BadLine { message: Text }
@@ -55,8 +75,8 @@ fn Parser.content(self) -> Content {
 
   time = Duration.from_float_seconds(numbers.time)
     else fail BadLine { message: "time: is out of range" }
-  temperature =
-    Degrees.from_float(numbers.temperature, :half_even) else return :off_scale(numbers.temperature)
+  temperature = Degrees.from_float(numbers.temperature.value, :half_even)
+    else return :off_scale(numbers.temperature.value)
   :reading(Reading { time, temperature })
 }
 

@@ -170,6 +170,10 @@ These are proved of the library, for any readings, marks and settings. In a day,
 - There's a rate of rise exactly when the latest readings have no gap, and cover the smoothing time with one to spare at each end, whichever batches they're in.
 - Adding a reading never panics, and nor does asking for the rate of rise, the charge or the summary.
 
+Two things are proved of the command, for any rows once they've been read from the CSV:
+- **Sending a row twice in a row changes no event,** whether or not it's marked. The second leaves the detector, and any mark that's being passed on, as the first did.
+- **With `--first-crack`, a batch gets the note that it had no first crack exactly when it leaves browning other than at a mark.** The note's words, and that it reaches standard error, are only tested.
+
 The proofs stop at the readings. They don't say that a sharp fall really was the beans going in or being dumped, that a believable reading or a mark is true, or that noise leaves any clean stretch.
 
 Only tested:
@@ -178,6 +182,6 @@ Only tested:
 - The value of the rate of rise. It's compared with a plain model after every reading, at uneven times and across gaps, and with the true rate of the made-up roasts and of steady climbs, however their readings are spaced. A day's is compared with the rate that one long batch would have.
 - That a roast with no mark gets what it did before there were marks. The earlier cases and the plain model still give the same answers, and drawn recordings with no mark print the same with `--first-crack` as without, apart from the note that there was no first crack.
 - That the detector's memory doesn't grow with the roast or the day.
-- All of the command, including its notes, how it writes a summary, which rows it takes as marked, and which rows it skips for a repeated time or `--from`. Drawn recordings print the same events and curve with any rows sent again, and with any readings before the start.
+- The rest of the command, including its other notes, how it reads options and numbers, how it writes a summary, which rows it takes as marked, where their marks go, and which rows it skips for a repeated time or `--from`. Drawn recordings print the same events and curve with any rows sent again, and with any readings before the start. Drawn logs with marks on every kind of row are compared with a plain model of passing them on.
 
 Checked at run time: that settings are valid, when they're made.

@@ -40,11 +40,37 @@ type Replay {
 }
 
 fn Replay.feed(edit self, row: recording.Row, line_number: Int) {
+  // A batch that leaves browning does so at a mark, or else gets the note, and no other batch does.
+  claim if succeeds {
+    (Replay.note_no_first_crack called)
+      == (@expects_marks
+        and (old self).detector.phase() is :browning
+        and @detector.phase() is not :browning
+        and not (@is_latest_marked and @detector.events.last()?.time == @detector.latest))
+  }
+
   match row.content {
     :reading(reading) => @feed_reading(reading, row.is_marked, line_number)
     :off_scale(temperature) => @leave_out(temperature, row.is_marked, line_number)
     :empty(time) => if row.is_marked { @pass_mark_on(time) }
   }
+}
+
+// A row that's sent again changes nothing that decides an event, whether now or later. Nothing runs
+// this function, which is here to be proved.
+fn row_counts_once(before: Replay, row: recording.Row) -> ProofOnly<Bool> {
+  claim result
+
+  var once = copy before
+  once.feed(row, 1) catch _ { return proof_only(true) }
+  var twice = copy once
+  twice.feed(row, 2) catch _ { return proof_only(false) }
+  proof_only(
+    identical(twice.detector, once.detector)
+      and twice.waits_for == once.waits_for
+      and twice.is_latest_marked == once.is_latest_marked
+      and twice.is_mark_waiting == once.is_mark_waiting
+  )
 }
 
 fn Replay.feed_reading(edit self, reading: Reading, has_own_mark: Bool, line_number: Int) {

@@ -10,7 +10,7 @@ In a day, the rules on events hold for each batch and its own readings.
 2. Replaying the start of a roast gives exactly the events that the whole roast had announced by then.
 3. One noisy reading is never mistaken for the turning point, a threshold or the dump. Nor is a dip before the beans go in taken for the turning point, or their going in for the dump, unless that dip is a sharp fall of 25° itself, and the detector is given it.
 4. Each event comes at most once, and in order: turning point, end of drying, end of browning, dump. Only the dump can skip any. None is dated before the one that it follows, or after its own announcement.
-5. A reading that's refused changes nothing.
+5. A reading that's refused changes nothing, though the command may pass on the mark of one that repeats a time.
 6. Apart from a mark, evidence is readings that agree for the whole of the hold, with no gap among them.
 7. The detector never stays silent: an event is announced as soon as there is evidence for it.
 8. An ordinary roast gets all four events, close to when they really happened.

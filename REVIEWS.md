@@ -1,5 +1,7 @@
 # Reviews
 
+The owner has answered both of these. The bug is fixed, a mark is passed on (question 1), and questions 2, 6 and 12 got notes. The rest are settled as the program behaves.
+
 ## 2027-01-06, at bfc0d8b
 One small bug in the command, and none in the library. Below, `roast` is the built command with `--dry-end 150 --browning-end 196`, unless another threshold is given.
 

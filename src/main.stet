@@ -100,8 +100,8 @@ fn Replay.feed_reading(edit self, reading: Reading, has_own_mark: Bool, line_num
     Log.line("roast: no readings for {wait} before {reading.time} (see --max-gap)")
   }
 
-  is_first_crack = is_marked and announced.last()?.kind == :browning_end
-  if not is_first_crack {
+  is_mark_used = is_marked and announced.last()?.kind == :browning_end
+  if not is_mark_used {
     if is_marked {
       note_unused_mark(line_number, why_not_browning(@detector.phase()))
     }
@@ -168,8 +168,7 @@ fn Replay.may_be_late(self, charge: roast.Charge) -> Bool {
     and first.temperature >= level
 }
 
-// Once the replay has begun, notes the first of a run of unbelievable readings, and each one's
-// mark.
+// Once the replay has begun, notes the first of a run of unbelievable readings, and any mark.
 fn Replay.leave_out(edit self, temperature: F64, is_marked: Bool, line_number: Int) {
   if @waits_for is not none { return }
   if not replace(edit @is_probe_out, true) {

@@ -7,8 +7,7 @@ pub data Row { content: Content, is_marked: Bool }
 
 pub type Content =
   | reading(Reading)
-  // A temperature that's NaN or too far from zero to be held, so never believable.
-  | off_scale(F64)
+  | off_scale(F64)    // A temperature that's NaN or too large to hold, and so never believable.
   | empty(Duration?)  // The time of a row with no temperature, if it can be read.
 
 // Floats are read, and then rounded, since loggers write values such as 150.20000000000002.

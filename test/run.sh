@@ -65,3 +65,14 @@ awk 'NR == 1 { print $0 ",event"; next } { print $0 ((NR - 2) % 9000 == 5300 ? "
   > marked_sheet 2> notes
 sed 's/3:04,2:16/2:40,2:40/; s/27.9,20.6/24.3,24.2/' sheet | diff - marked_sheet
 test ! -s notes
+
+# Each press is now on a row of its own, after a huge number, and the last batch's is forgotten.
+awk -F, '$3 != "FC" { print; next }
+  { print $1 ",1e400,"; if (++presses < 100) print $1 ",,FC"; print $1 "," $2 "," }' \
+  marked.csv > pressed.csv
+"$PROGRAM" pressed.csv --dry-end 150 --browning-end 196 --day --summary --first-crack FC \
+  > pressed_sheet 2> notes
+{ head -n 100 marked_sheet; tail -n 1 sheet; } | diff - pressed_sheet
+test "$(grep -c believable notes)" = 100
+test "$(grep -v believable notes)" \
+  = 'roast: batch 100: no first crack, so browning was ended by --browning-end'

@@ -1,8 +1,5 @@
 # Notes
 
-## Open questions
-- **Does a row with an empty temperature "repeat the time" of a marked reading?** The ticket says that a row that does so passes nothing on, but also that an empty one is skipped whatever its time cell holds. For now `570,,FC` just after `570,192.1,FC` is taken for the same press, and passes nothing on. With any other time, or none that can be read, it passes its mark on.
-
 ## Rules that must always hold
 In a day, the rules on events hold for each batch and its own readings.
 
@@ -27,6 +24,7 @@ In a day, the rules on events hold for each batch and its own readings.
 - A reading announces at most one event. If several are due, as when the turning point is above a threshold, they come with the readings that follow. The exception is a marked reading that confirms the end of drying, which announces that and then the end of browning.
 - A mark is used only while the batch is browning. It's unused before the end of drying has been announced, or after `--browning-end` has, and a second one in a batch does nothing, unless the first was too early. If the marked reading also confirms `--browning-end`, the mark wins. If it confirms the dump, the dump wins (rule 7).
 - A reading whose mark isn't used counts like any other. The command notes each such mark on standard error, with the phase and the reading's line, even if the mark was passed on from another.
+- An empty row with the time of the marked reading just before it, such as `570,,FC` after `570,192.1,FC`, is the same press, and passes nothing on. With any other time, or none that can be read, it passes its mark on.
 - A mark that's being passed on waits through any unbelievable readings (rule 9). Without `--from`, one that comes before the first reading passes to that.
 - A batch that's dumped before its drying has ended never leaves browning, so it gets no note that it had no first crack.
 - The WORD of `--first-crack` is taken as it's given, so one with spaces around it marks nothing.

@@ -1,7 +1,7 @@
 // Replays a recorded roast through the detector, and prints each event as it's announced.
 import cli
 import io
-import system
+import ./notes { Note }
 import ./recording
 import ./report
 import ./roast/roast { Detector, Event, Reading }
@@ -96,16 +96,11 @@ fn Replay.feed_reading(edit self, reading: Reading, has_own_mark: Bool, line_num
   @is_probe_out = false
   @is_latest_marked = is_marked
   @is_mark_waiting = false
-  if gap is some(wait) {
-    Log.line("roast: no readings for {wait} before {reading.time} (see --max-gap)")
-  }
+  if gap is some(length) { print_note(:gap(length, reading.time)) }
 
   is_mark_used = is_marked and announced.last()?.kind == :browning_end
   if not is_mark_used {
-    if is_marked {
-      note_unused_mark(line_number, why_not_browning(@detector.phase()))
-    }
-
+    if is_marked { print_note(:mark_unused(line_number, @detector.phase())) }
     if @expects_marks and was_browning and not announced.is_empty() { @note_no_first_crack() }
   }
 
@@ -151,10 +146,7 @@ fn Replay.print_any_summary(self) {
   summary = @detector.summary() else return
   if summary.batch == 1 { Console.print(report.summary_header) }
   Console.print(report.summary_row(summary))
-  if summary.batch == 1 and @may_be_late(summary.charge) {
-    hint: LogLine = "if the replay starts as the beans go in, use --is-charged"
-    Log.line("roast: batch 1: the charge may be late, and its temperature too low ({hint})")
-  }
+  if summary.batch == 1 and @may_be_late(summary.charge) { print_note(:late_charge) }
 }
 
 const late_charge_fall: roast.Degrees = 5
@@ -171,49 +163,28 @@ fn Replay.may_be_late(self, charge: roast.Charge) -> Bool {
 // Once the replay has begun, notes the first of a run of unbelievable readings, and any mark.
 fn Replay.leave_out(edit self, temperature: F64, is_marked: Bool, line_number: Int) {
   if @waits_for is not none { return }
-  if not replace(edit @is_probe_out, true) {
-    hint: LogLine = "see --min-temperature and --max-temperature"
-    Log.line(
-      "roast: line {line_number}: {temperature}° isn't believable, so it's left out ({hint})"
-    )
-  }
-
-  if is_marked { note_unused_mark(line_number, "its reading is left out") }
+  if not replace(edit @is_probe_out, true) { print_note(:unbelievable(line_number, temperature)) }
+  if is_marked { print_note(:mark_left_out(line_number)) }
 }
 
 // Notes a believable reading whose time is repeated, if it's the first in the recording.
 fn Replay.skip_repeat(edit self, time: Duration, line_number: Int) {
   @is_probe_out = false
-  if replace(edit @has_repeated, true) { return }
-  Log.line(
-    "roast: line {line_number}: the time {time} is repeated, so this row and any like it are skipped"
-  )
+  if not replace(edit @has_repeated, true) { print_note(:repeated(line_number, time)) }
 }
 
 // Beans would usually have cooled the probe to well below the end of drying.
 fn Replay.note_any_empty_drum(self, event: Event) {
   if event.kind is :turning_point and event.temperature >= @detector.settings.dry_end {
-    reason: LogLine = "the turn is at or above --dry-end"
-    Log.line("roast: batch {@detector.batch}: {reason}, so this may be the empty drum")
+    print_note(:empty_drum(@detector.batch))
   }
 }
 
 fn Replay.note_no_first_crack(self) {
-  cause: LogLine = if @detector.phase() is :cooling { "the dump" } else { "--browning-end" }
-  Log.line("roast: batch {@detector.batch}: no first crack, so browning was ended by {cause}")
+  print_note(:no_first_crack(@detector.batch, @detector.phase() is :cooling))
 }
 
-fn note_unused_mark(line_number: Int, reason: LogLine) {
-  Log.line("roast: line {line_number}: this first crack isn't used, since {reason}")
-}
-
-fn why_not_browning(phase: roast.Phase) -> LogLine {
-  match phase {
-    :developing => "browning has already ended (at --browning-end, or an earlier mark)"
-    :cooling => "the beans have been dumped"
-    else => "drying hasn't ended"
-  }
-}
+fn print_note(note: Note) { Log.line(report.note_line(note)) }
 
 fn main() -> u8 {
   options = cli.read<Options>("roast") catch e { return cli.report(e) }
@@ -236,20 +207,16 @@ fn main() -> u8 {
   } catch e {
     line_number = parser.line_number()
     return match e {
-      recording.BadLine(bad) =>
-        io.report(1, "roast: line {line_number}: {system.unquoted_line(bad.message)}")
-      roast.OutOfOrder(late) => io.report(1, "roast: line {line_number}: {late}")
-      io.Error(reason) => io.report(2, "roast: {reason}")
+      recording.BadLine(bad) => io.report(1, report.bad_line(line_number, bad))
+      roast.OutOfOrder(late) => io.report(1, report.out_of_order(line_number, late))
+      io.Error(reason) => io.report(2, report.unreadable(reason))
     }
   }
 
   match replay.detector.phase() {
-    :preheating | :charging if replay.detector.batch == 1 => {
-      hint: LogLine = "if the replay starts during the beans' fall, see --is-charged"
-      Log.line("roast: found no turning point ({hint})")
-    }
+    :preheating | :charging if replay.detector.batch == 1 => print_note(:no_turning_point)
     :preheating | :charging => {}  // A last batch with no turning point is the drum cooling off.
-    :drying | :browning | :developing => Log.line("roast: found no dump")
+    :drying | :browning | :developing => print_note(:no_dump)
     :cooling => {}
   }
 

@@ -1,5 +1,11 @@
 // Words what the command prints.
-import ./roast/roast { Degrees, Event, EventKind, Phase, Reading, Summary }
+import io
+import system
+import ./notes { Note }
+import ./recording { BadLine }
+import ./roast/roast { Degrees, Event, EventKind, OutOfOrder, Phase, Reading, Summary }
+
+// ## Standard output
 
 pub fn event_line(event: Event) -> Text {
   time = clock(event.time).pad_start(6)
@@ -67,3 +73,56 @@ test clock {
   -0.5s => "0:00"
   -61s  => "-1:01"
 }
+
+// ## Standard error
+
+pub fn note_line(note: Note) -> LogLine { "roast: {note_words(note)}" }
+
+fn note_words(note: Note) -> LogLine {
+  match note {
+    :gap(length, end) => "no readings for {length} before {end} (see --max-gap)"
+    :unbelievable(line_number, temperature) => {
+      hint: LogLine = "see --min-temperature and --max-temperature"
+      "line {line_number}: {temperature}° isn't believable, so it's left out ({hint})"
+    }
+    :repeated(line_number, time) =>
+      "line {line_number}: the time {time} is repeated, so this row and any like it are skipped"
+    :mark_left_out(line_number) => unused_mark(line_number, "its reading is left out")
+    :mark_unused(line_number, phase) => unused_mark(line_number, why_not_browning(phase))
+    :no_first_crack(batch, is_dumped) => {
+      cause: LogLine = if is_dumped { "the dump" } else { "--browning-end" }
+      "batch {batch}: no first crack, so browning was ended by {cause}"
+    }
+    :empty_drum(batch) =>
+      "batch {batch}: the turn is at or above --dry-end, so this may be the empty drum"
+    :late_charge => {
+      hint: LogLine = "if the replay starts as the beans go in, use --is-charged"
+      "batch 1: the charge may be late, and its temperature too low ({hint})"
+    }
+    :no_turning_point =>
+      "found no turning point (if the replay starts during the beans' fall, see --is-charged)"
+    :no_dump => "found no dump"
+  }
+}
+
+fn unused_mark(line_number: Int, reason: LogLine) -> LogLine {
+  "line {line_number}: this first crack isn't used, since {reason}"
+}
+
+fn why_not_browning(phase: Phase) -> LogLine {
+  match phase {
+    :developing => "browning has already ended (at --browning-end, or an earlier mark)"
+    :cooling => "the beans have been dumped"
+    else => "drying hasn't ended"
+  }
+}
+
+pub fn bad_line(line_number: Int, bad: BadLine) -> LogLine {
+  "roast: line {line_number}: {system.unquoted_line(bad.message)}"
+}
+
+pub fn out_of_order(line_number: Int, late: OutOfOrder) -> LogLine {
+  "roast: line {line_number}: {late}"
+}
+
+pub fn unreadable(reason: io.Error) -> LogLine { "roast: {reason}" }

@@ -27,16 +27,28 @@ type Word = Text where not it.is_blank(), "can't be blank"
 
 type Output = events | curve | summary
 
+// Where the latest press for first crack has got to.
+type Mark =
+  | absent     // The latest reading that was used had no mark, and none has come since.
+  | waiting    // A skipped row has left its mark for the next reading.
+  | on_latest  // The latest reading that was used counted as marked.
+
 type Replay {
   detector: Detector,
   output: Output,
-  expects_marks: Bool,             // --first-crack was given.
-  waits_for: Duration?,            // The time given by --from, until a reading has been used.
-  first: Reading? = none,          // The first reading that was used.
-  is_probe_out: Bool = false,      // The latest reading was unbelievable.
-  has_repeated: Bool = false,      // Some row has been skipped for its time.
-  is_latest_marked: Bool = false,  // The latest reading that was used counted as marked.
-  is_mark_waiting: Bool = false,   // A skipped row has left its mark for the next reading.
+  expects_marks: Bool,         // --first-crack was given.
+  from: Duration?,             // The time given by --from.
+  first: Reading? = none,      // The first reading that was used.
+  is_probe_out: Bool = false,  // The latest reading was unbelievable.
+  has_repeated: Bool = false,  // Some row has been skipped for its time.
+  mark: Mark = :absent,
+}
+
+fn Replay.has_used_a_reading(self) -> Bool { @detector.latest is not none }
+
+// The time given by --from, until the replay has begun.
+fn Replay.waits_for(self) -> Duration? {
+  if @has_used_a_reading() { none } else { @from }
 }
 
 fn Replay.feed(edit self, row: recording.Row, line_number: Int) {
@@ -46,7 +58,7 @@ fn Replay.feed(edit self, row: recording.Row, line_number: Int) {
       == (@expects_marks
         and (old self).detector.phase() is :browning
         and @detector.phase() is not :browning
-        and not (@is_latest_marked and @detector.events.last()?.time == @detector.latest))
+        and not (@mark is :on_latest and @detector.events.last()?.time == @detector.latest))
   }
 
   match row.content {
@@ -66,21 +78,18 @@ fn row_counts_once(before: Replay, row: recording.Row) -> ProofOnly<Bool> {
   var twice = copy once
   twice.feed(row, 2) catch _ { return proof_only(false) }
   proof_only(
-    identical(twice.detector, once.detector)
-      and twice.waits_for == once.waits_for
-      and twice.is_latest_marked == once.is_latest_marked
-      and twice.is_mark_waiting == once.is_mark_waiting
+    identical(twice.detector, once.detector) and twice.from == once.from and twice.mark == once.mark
   )
 }
 
 fn Replay.feed_reading(edit self, reading: Reading, has_own_mark: Bool, line_number: Int) {
-  if @waits_for is some(start) and reading.time < start { return }
+  if @waits_for() is some(start) and reading.time < start { return }
 
-  is_marked = has_own_mark or @is_mark_waiting
-  is_first = @detector.latest is none
+  is_marked = has_own_mark or @mark is :waiting
+  is_first = not @has_used_a_reading()
   was_browning = @detector.phase() is :browning
   gap = @detector.gap_before(reading.time)
-  announced = @detect(reading, is_marked) catch e {
+  announced = @detector.feed(reading, is_marked) catch e {
     return match e {
       roast.Unbelievable(wild) => @leave_out(F64(wild.temperature), has_own_mark, line_number)
       roast.OutOfOrder(late) if late.time == late.latest => {
@@ -92,10 +101,8 @@ fn Replay.feed_reading(edit self, reading: Reading, has_own_mark: Bool, line_num
   }
 
   if is_first { @first = reading }
-  @waits_for = none
   @is_probe_out = false
-  @is_latest_marked = is_marked
-  @is_mark_waiting = false
+  @mark = if is_marked { :on_latest } else { :absent }
   if gap is some(length) { print_note(:gap(length, reading.time)) }
 
   is_mark_used = is_marked and announced.last()?.kind == :browning_end
@@ -113,17 +120,11 @@ fn Replay.feed_reading(edit self, reading: Reading, has_own_mark: Bool, line_num
   }
 }
 
-// Gives the detector a reading, and returns the events that it announces.
-fn Replay.detect(edit self, reading: Reading, is_marked: Bool) -> List<Event> {
-  if is_marked { return @detector.add_first_crack(reading) }
-  if @detector.add(reading) is some(event) { [event] } else { [] }
-}
-
 // Keeps the mark of a skipped row for the next reading that's used. One that repeats the time of a
 // marked reading is the same press, and mustn't mark a second.
 fn Replay.pass_mark_on(edit self, time: Duration?) {
-  is_same_press = @is_latest_marked and time == @detector.latest
-  if @waits_for is none and not is_same_press { @is_mark_waiting = true }
+  is_same_press = @mark is :on_latest and time == @detector.latest
+  if @waits_for() is none and not is_same_press { @mark = :waiting }
 }
 
 fn Replay.print_event(self, event: Event) {
@@ -162,7 +163,7 @@ fn Replay.may_be_late(self, charge: roast.Charge) -> Bool {
 
 // Once the replay has begun, notes the first of a run of unbelievable readings, and any mark.
 fn Replay.leave_out(edit self, temperature: F64, is_marked: Bool, line_number: Int) {
-  if @waits_for is not none { return }
+  if @waits_for() is not none { return }
   if not replace(edit @is_probe_out, true) { print_note(:unbelievable(line_number, temperature)) }
   if is_marked { print_note(:mark_left_out(line_number)) }
 }
@@ -192,7 +193,7 @@ fn main() -> u8 {
     detector: Detector(options.settings),
     output: if options.curve { :curve } else if options.summary { :summary } else { :events },
     expects_marks: options.first_crack is not none,
-    waits_for: options.from.map(
+    from: options.from.map(
       seconds => Duration.from_float_seconds(seconds) else panic("Seconds is in range")
     ),
   }

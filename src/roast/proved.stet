@@ -6,11 +6,6 @@ import ./stretches { Fall, Stretch }
 // A reading, which may be marked as first crack.
 pub data Input { reading: Reading, is_marked: Bool }
 
-fn give(edit detector: Detector, input: Input) -> List<Event> {
-  if input.is_marked { return detector.add_first_crack(input.reading) }
-  if detector.add(input.reading) is some(event) { [event] } else { [] }
-}
-
 // A mark ends browning if the same reading without it would have left the batch browning, or ended
 // that at the threshold. It changes no other event, and at any other time it changes nothing.
 pub fn mark_only_ends_browning(before: Detector, reading: Reading) -> ProofOnly<Bool> {
@@ -53,7 +48,7 @@ pub fn half_agrees_with_whole(half: Detector, later_inputs: [Input]) -> Bool {
     invariant told.filter(event => event.announced <= stopped_at) == half.events
     invariant whole.batch > half.batch or whole.batch == half.batch and whole.events == told
 
-    told += give(edit whole, input) catch _ { [] }
+    told += whole.feed(input.reading, input.is_marked) catch _ { [] }
   }
 
   told.filter(event => event.announced <= stopped_at) == half.events
@@ -65,7 +60,7 @@ pub fn charge_and_summary_are_final(before: Detector, input: Input) -> Bool {
   claim result
 
   var after = copy before
-  _ = give(edit after, input) catch _ { [] }
+  _ = after.feed(input.reading, input.is_marked) catch _ { [] }
   after.batch > before.batch
     or (before.charge() is none or after.charge() == before.charge())
       and (before.summary() is none or after.summary() == before.summary())
@@ -87,11 +82,11 @@ pub fn later_batch_is_as_if_alone(before: Detector, first: Input, inputs: [Input
   claim result
 
   var day = copy before
-  _ = give(edit day, first) catch _ { [] }
+  _ = day.feed(first.reading, first.is_marked) catch _ { [] }
   if day.batch == before.batch { return true }
 
   var alone = Detector(Settings { ..before.settings, is_day: false, is_charged: false })
-  _ = give(edit alone, first) catch _ { return false }
+  _ = alone.feed(first.reading, first.is_marked) catch _ { return false }
   agree_until_next_batch(day, alone, inputs)
 }
 
@@ -104,9 +99,9 @@ fn agree_until_next_batch(take day: Detector, take alone: Detector, inputs: [Inp
   for input in inputs {
     invariant day.is_in_step_with(alone) and not alone.settings.is_day and day.batch == batch
 
-    announced = give(edit day, input) catch _ { [] }
+    announced = day.feed(input.reading, input.is_marked) catch _ { [] }
     if day.batch != batch { return true }
-    if announced != (give(edit alone, input) catch _ { [] }) { return false }
+    if announced != (alone.feed(input.reading, input.is_marked) catch _ { [] }) { return false }
   }
 
   day.events == alone.events
@@ -125,9 +120,9 @@ pub fn unbelievable_readings_change_nothing(start: Detector, inputs: [Input]) ->
   for input in inputs {
     invariant identical(given_all, spared)
 
-    _ = give(edit given_all, input) catch _ { [] }
+    _ = given_all.feed(input.reading, input.is_marked) catch _ { [] }
     if settings.min_temperature <= input.reading.temperature <= settings.max_temperature {
-      _ = give(edit spared, input) catch _ { [] }
+      _ = spared.feed(input.reading, input.is_marked) catch _ { [] }
     }
   }
 
@@ -139,9 +134,12 @@ pub fn repeat_changes_nothing(start: Detector, input: Input) -> ProofOnly<Bool> 
   claim result
 
   var once = copy start
-  _ = give(edit once, input) catch _ { [] }
+  _ = once.feed(input.reading, input.is_marked) catch _ { [] }
   var twice = copy once
-  _ = give(edit twice, input) catch _ { return proof_only(identical(twice, once)) }
+  _ = twice.feed(input.reading, input.is_marked) catch _ {
+    return proof_only(identical(twice, once))
+  }
+
   proof_only(false)
 }
 

@@ -308,6 +308,14 @@ pub fn Detector.add_first_crack(edit self, reading: Reading) -> ignorable List<E
   @events.filter(event => event.announced == reading.time)
 }
 
+// Takes the next reading by `add_first_crack` if it's marked, and otherwise by `add`. Returns the
+// events that it announces.
+pub fn Detector.feed(edit self, reading: Reading, is_marked: Bool) -> ignorable List<Event>
+    fails Unbelievable | OutOfOrder {
+  if is_marked { return @add_first_crack(reading) }
+  if @add(reading) is some(event) { [event] } else { [] }
+}
+
 // The two have got just as far in a batch, whatever its number and whatever came before it.
 internal spec fn Detector.is_in_step_with(self, other: Detector) -> Bool {
   Settings { ..@settings, is_day: other.settings.is_day } == other.settings

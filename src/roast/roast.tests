@@ -375,11 +375,7 @@ test "a batch that's longer than a Duration can hold still adds up" {
 fn events_with_cracks(readings: [Reading], cracks: [Duration]) -> List<Event> {
   var detector = Detector(usual), announced = List<Event>()
   for reading in readings {
-    if cracks.has(reading.time) {
-      announced += detector.add_first_crack(reading)
-    } else if detector.add(reading) is some(event) {
-      announced.push(event)
-    }
+    announced += detector.feed(reading, cracks.has(reading.time))
   }
 
   expect detector.events == announced

@@ -363,15 +363,7 @@ data Told {
 fn told_by(readings: [Reading], settings: Settings, cracks: [Duration] = []) -> Told {
   var detector = Detector(settings), told = Told {}
   for reading in readings {
-    announced: List<Event> = if cracks.has(reading.time) {
-      detector.add_first_crack(reading)
-    } else if detector.add(reading) is some(event) {
-      [event]
-    } else {
-      []
-    }
-
-    for event in announced {
+    for event in detector.feed(reading, cracks.has(reading.time)) {
       told.events.push((detector.batch, event))
       if detector.summary() is some(summary) { told.summaries.push(summary) }
     }

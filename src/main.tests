@@ -2,6 +2,7 @@
 import random
 import server/scenarios { CommandResult, becomes_true, run_command, start_command }
 import ./roast/curves { curve, ordinary_roast, with_gap }
+import ./roast/roast { Reading }
 
 const thresholds = "--dry-end 150 --browning-end 196"
 

@@ -39,7 +39,10 @@ Unbounded is Shown, FromText {
 pub data BadLine { message: Text }
 
 // `crack_word` is what marks first crack in the column named event, if that's to be read.
-pub unique type Parser { rows: csv.LineReader, crack_word: Text? }
+pub unique type Parser { rows: csv.LineReader, crack_word: Text?, columns: Columns? = none }
+
+// The positions of the columns that are read. They're looked up once, for the first row.
+data Columns { time: Size, event: Size?, temperature: Size }
 
 // Other columns hold what people typed, and mustn't stop a replay. A row still needs as many cells
 // as the header, since otherwise there's no telling which is the temperature.
@@ -58,15 +61,17 @@ pub fn Parser.add_line(edit self, line: [u8]) -> Row? {
     :need_input => none
     :invalid(reason) => fail BadLine { message: "{reason.message()}" }
     :row => {
-      @column("time")
-      is_marked = @crack_word is some(word) and @cell("event") == word
-      Row { content: @content(), is_marked }
+      columns = @columns else @find_columns()
+      @columns = columns
+      is_marked =
+        columns.event is some(event) and @crack_word is some(word) and @cell(event) == word
+      Row { content: @content(columns), is_marked }
     }
   }
 }
 
-fn Parser.content(self) -> Content {
-  if @cell("temperature").is_blank() { return :empty(time_in(@cell("time"))) }
+fn Parser.content(self, columns: Columns) -> Content {
+  if @cell(columns.temperature).is_blank() { return :empty(time_in(@cell(columns.time))) }
 
   numbers = @rows.decode<Numbers>(csv.RecordOptions { trim_cells: true }) catch e {
     fail BadLine { message: "{e.column}: {e.message}" }
@@ -95,6 +100,14 @@ pub fn Parser.end(edit self) {
 // The line on which the latest row began, which for one with a line break in quotes isn't its last.
 pub fn Parser.line_number(self) -> Int { max(@rows.line, 1) }
 
+fn Parser.find_columns(self) -> Columns {
+  Columns {
+    time: @column("time"),
+    event: if @crack_word is not none { @column("event") } else { none },
+    temperature: @column("temperature"),
+  }
+}
+
 // Returns the position of a column, and fails unless the header has exactly one with this name.
 fn Parser.column(self, wanted: Str) -> ignorable Size {
   index = @rows.names.find_where(name => name.trim() == wanted)
@@ -106,4 +119,4 @@ fn Parser.column(self, wanted: Str) -> ignorable Size {
   index
 }
 
-fn Parser.cell(self, name: Str) -> Str { @rows.row[@column(name)].trim() }
+fn Parser.cell(self, column: Size) -> Str { @rows.row[column].trim() }

@@ -77,21 +77,23 @@ internal proof fn event_is_shown(
   seen: [Reading],
   settings: Settings,
   charge: Fall?,
-  mark: Stretch,
+  baseline: Stretch,
   now: Stretch,
   earlier: [Event],
   event: Event,
 ) {
-  require mark.is_part_of(seen), now.is_part_of(seen), confirms(mark, now, settings, event)
+  require baseline.is_part_of(seen), now.is_part_of(seen), confirms(baseline, now, settings, event)
   require every previous in earlier {
-    previous.is_first_crack() or previous.time <= mark.first.time
+    previous.is_first_crack() or previous.time <= baseline.first.time
   }
 
   require settings.is_charged
-    or charge is some(fall) and is_charge(fall, seen, settings) and fall.to.is_no_later_than(mark)
+    or charge is some(fall)
+      and is_charge(fall, seen, settings)
+      and fall.to.is_no_later_than(baseline)
   claim every doubted: Duration { is_shown_without(doubted, seen, settings, earlier, event) } by {
     if not settings.is_charged and charge is some(fall) {
-      fall_is_shown(doubted, seen, settings, fall, last_without(doubted, mark).time)
+      fall_is_shown(doubted, seen, settings, fall, last_without(doubted, baseline).time)
     }
   }
 }

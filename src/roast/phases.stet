@@ -26,11 +26,11 @@ internal spec fn Event.is_first_crack(self) -> Bool {
 // When the beans went in. The temperature is unknown if they were in before the first reading.
 pub data Charge { time: Duration, temperature: Degrees? }
 
-// `mark` is the earlier stretch that new ones are compared with. While charging it's the lowest so
-// far, and otherwise it's the edge from which a sharp fall would be measured.
+// `baseline` is the earlier stretch that new ones are compared with. While charging it's the lowest
+// so far, and otherwise it's the edge from which a sharp fall would be measured.
 internal type Tracker {
   pub readonly phase: Phase,
-  pub readonly mark: Stretch? = none,
+  pub readonly baseline: Stretch? = none,
   pub readonly charge: Fall? = none,  // The fall that showed the beans going in.
 }
 
@@ -39,15 +39,15 @@ internal fn Tracker.new(settings: Settings) -> Tracker {
 }
 
 // The stretches that it remembers are evidence. Unless the beans were in from the start, it's past
-// preheating only after their fall, and the mark is from no earlier than that.
+// preheating only after their fall, and the baseline is from no earlier than that.
 internal spec fn Tracker.follows(self, seen: [Reading], settings: Settings) -> Bool {
-  (if @mark is some(mark) { is_evidence(mark, seen, settings) } else { true })
+  (if @baseline is some(baseline) { is_evidence(baseline, seen, settings) } else { true })
     and if @charge is some(charge) {
       not settings.is_charged
         and @phase is not :preheating
         and is_charge(charge, seen, settings)
-        and if @mark is some(mark) {
-          charge.to.is_no_later_than(mark)
+        and if @baseline is some(baseline) {
+          charge.to.is_no_later_than(baseline)
         } else {
           @phase is :developing
         }
@@ -56,8 +56,8 @@ internal spec fn Tracker.follows(self, seen: [Reading], settings: Settings) -> B
     }
 }
 
-// No evidence from this phase would make a better mark, so it's safe to forget all the rest.
-internal spec fn Tracker.has_best_mark(
+// No evidence from this phase would make a better baseline, so it's safe to forget all the rest.
+internal spec fn Tracker.has_best_baseline(
   self,
   seen: [Reading],
   settings: Settings,
@@ -66,11 +66,12 @@ internal spec fn Tracker.has_best_mark(
   every other: Stretch {
     if is_evidence(other, seen, settings) {
       if @phase is :charging {
-        @mark is some(mark)
-          and (not are_beans_in_by(other.last.time, settings, @charge) or mark.high <= other.high)
+        @baseline is some(baseline)
+          and (not are_beans_in_by(other.last.time, settings, @charge)
+            or baseline.high <= other.high)
       } else {
         events.last() is some(last) and other.last.time < last.announced
-          or @mark is some(mark) and mark.is_higher_edge_than(other, settings.drift)
+          or @baseline is some(baseline) and baseline.is_higher_edge_than(other, settings.drift)
       }
     }
   }
@@ -78,38 +79,39 @@ internal spec fn Tracker.has_best_mark(
 
 // Takes the stretch that ends with the newest reading, and returns the event that it confirms.
 internal fn Tracker.observe(edit self, settings: Settings, now: Stretch) -> Event? {
-  mark = @mark else now
-  event = next_event(settings, @phase, mark, now)
+  baseline = @baseline else now
+  event = next_event(settings, @phase, baseline, now)
   if event is some(found) {
     @begin(found.kind.begins, now)
   } else if @phase is :charging {
-    @mark = if now.high < mark.high { now } else { mark }
+    @baseline = if now.high < baseline.high { now } else { baseline }
   } else if @phase is :preheating
-      and now.has_plunged_from(mark, settings.charge_fall, settings.drift) {
-    @charge = Fall { from: mark, to: now }
+      and now.has_plunged_from(baseline, settings.charge_fall, settings.drift) {
+    @charge = Fall { from: baseline, to: now }
     @begin(:charging, now)
   } else {
-    @mark = if now.is_higher_edge_than(mark, settings.drift) { now } else { mark }
+    @baseline = if now.is_higher_edge_than(baseline, settings.drift) { now } else { baseline }
   }
 
   event
 }
 
-// Each phase starts with a fresh mark, so that no event is dated before the one that it follows.
-// Only a first crack can come with no stretch, and the next stretch is then the mark.
+// Each phase starts with a fresh baseline, so that no event is dated before the one that it
+// follows. Only a first crack can come with no stretch, and the next stretch is then the baseline.
 internal fn Tracker.begin(edit self, phase: Phase, now: Stretch?) {
   @phase = phase
-  @mark = now
+  @baseline = now
 }
 
 // Returns the event that `now` confirms in this phase, if any.
-fn next_event(settings: Settings, phase: Phase, mark: Stretch, now: Stretch) -> Event? {
+fn next_event(settings: Settings, phase: Phase, baseline: Stretch, now: Stretch) -> Event? {
   match phase {
     :preheating | :cooling => none
-    :charging => turning_point(settings, mark, now)
-    :drying => dump(settings, mark, now) else threshold(:dry_end, settings.dry_end, now)
-    :browning => dump(settings, mark, now) else threshold(:browning_end, settings.browning_end, now)
-    :developing => dump(settings, mark, now)
+    :charging => turning_point(settings, baseline, now)
+    :drying => dump(settings, baseline, now) else threshold(:dry_end, settings.dry_end, now)
+    :browning =>
+      dump(settings, baseline, now) else threshold(:browning_end, settings.browning_end, now)
+    :developing => dump(settings, baseline, now)
   }
 }
 

@@ -112,7 +112,7 @@ pub type Detector {
   claim @latest == @seen.last()?.time, is_in_order(@seen), @tracker.follows(@seen, @settings)
   claim @latest == @history.last()?.time, is_in_order(@history)
   claim @began == @seen.first()?.time
-  claim @tracker.has_best_mark(@seen, @settings, @events)
+  claim @tracker.has_best_baseline(@seen, @settings, @events)
   claim @evidence.margin == 0, @evidence.span == @settings.hold
   claim @evidence.follows(@seen, @settings.max_gap)
   claim @trend.margin == rate.margin, @trend.span == @settings.smoothing
@@ -121,12 +121,13 @@ pub type Detector {
   // Each batch takes some time, so their count can't overflow.
   claim @batch == 1 or @latest is some(latest) and @batch <= latest.micros() + (1 << 60) + 1
 
-  // The next event is dated from the mark or from the newest stretch, so neither may reach back.
-  claim if @tracker.mark is some(mark) {
+  // The next event is dated from the baseline or from the newest stretch, so neither may reach
+  // back.
+  claim if @tracker.baseline is some(baseline) {
     (every event in @events {
-      (event.is_first_crack() or event.time <= mark.first.time)
-        and event.announced <= mark.last.time
-    }) and every reading in @evidence.readings() { mark.first.time <= reading.time }
+      (event.is_first_crack() or event.time <= baseline.first.time)
+        and event.announced <= baseline.last.time
+    }) and every reading in @evidence.readings() { baseline.first.time <= reading.time }
   } else {
     @events.is_empty()
       or @tracker.phase is :developing and every reading in @evidence.readings() {
@@ -248,11 +249,11 @@ pub fn Detector.add(edit self, reading: Reading) -> ignorable Event?
 
   stretch = Stretch.of(@evidence.readings()) else panic("a full window has two readings")
   proof lemmas.window_is_evidence(@evidence, @seen, @settings, stretch)
-  spec mark = @tracker.mark else stretch
+  spec baseline = @tracker.baseline else stretch
   observed = @tracker.observe(@settings, stretch)
   proof lemmas.charge_is_shown(@seen, @settings, @tracker.charge, reading.time)
   event = try observed
-  proof lemmas.event_is_shown(@seen, @settings, @tracker.charge, mark, stretch, @events, event)
+  proof lemmas.event_is_shown(@seen, @settings, @tracker.charge, baseline, stretch, @events, event)
   @events.push(event)
   event
 }

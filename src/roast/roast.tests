@@ -272,7 +272,7 @@ test "a reading that isn't later than the last is refused, and changes nothing" 
   expect detector.add(Reading { time, temperature: 0 }) fails OutOfOrder { latest: 10s, .. }
   expect detector.events == before.events and detector.latest == before.latest
   expect detector.evidence == before.evidence and detector.trend == before.trend
-  expect detector.phase() == before.phase() and detector.tracker.mark == before.tracker.mark
+  expect detector.phase() == before.phase() and detector.tracker.baseline == before.tracker.baseline
 }
 
 test "a reading from 1 to 600 is believable, and any other is refused whatever its time" {

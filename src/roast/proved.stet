@@ -99,15 +99,33 @@ fn agree_until_next_batch(take day: Detector, take alone: Detector, inputs: [Inp
   for input in inputs {
     invariant day.is_in_step_with(alone) and not alone.settings.is_day and day.batch == batch
 
-    announced = day.feed(input.reading, input.is_marked) catch _ { [] }
+    is_same = announce_the_same(edit day, edit alone, input)
     if day.batch != batch { return true }
-    if announced != (alone.feed(input.reading, input.is_marked) catch _ { [] }) { return false }
+    if not is_same { return false }
   }
 
   day.events == alone.events
     and day.phase() == alone.phase()
     and day.charge() == alone.charge()
     and day.summary() == alone.summary().map(row => Summary { ..row, batch })
+}
+
+// One turn of that loop, which is quicker to prove by itself.
+fn announce_the_same(edit day: Detector, edit alone: Detector, input: Input) -> Bool {
+  proved require day.is_in_step_with(alone) and not alone.settings.is_day
+  claim not alone.settings.is_day
+  claim if day.batch == old day.batch { result and day.is_in_step_with(alone) }
+
+  // The proof is much shorter if it settles the same reading without a mark first.
+  var day_unmarked = copy day, alone_unmarked = copy alone
+  day_event = day_unmarked.add(input.reading) catch _ { none }
+  alone_event = alone_unmarked.add(input.reading) catch _ { none }
+  prove if day_unmarked.batch == day.batch {
+    day_event == alone_event and day_unmarked.is_in_step_with(alone_unmarked)
+  }
+
+  announced = day.feed(input.reading, input.is_marked) catch _ { [] }
+  announced == (alone.feed(input.reading, input.is_marked) catch _ { [] })
 }
 
 // A roast leaves the detector just as it would have without its unbelievable readings. That goes
@@ -119,6 +137,8 @@ pub fn unbelievable_readings_change_nothing(start: Detector, inputs: [Input]) ->
   var given_all = copy start, spared = copy start
   for input in inputs {
     invariant identical(given_all, spared)
+    invariant spared.settings.min_temperature == settings.min_temperature
+    invariant spared.settings.max_temperature == settings.max_temperature
 
     _ = given_all.feed(input.reading, input.is_marked) catch _ { [] }
     if settings.min_temperature <= input.reading.temperature <= settings.max_temperature {

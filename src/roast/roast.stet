@@ -42,6 +42,9 @@ Unbelievable is Shown {
   fn text(self) -> LogLine { "the temperature {@temperature} isn't believable" }
 }
 
+// The earliest time that a Duration can hold, in microseconds.
+const earliest_micros = -(1 << 60)
+
 // Follows one batch, or a day of them if the settings say so. Only the time of the newest reading
 // and the rate of rise carry over from one batch to the next.
 pub type Detector {
@@ -118,8 +121,8 @@ pub type Detector {
   claim @trend.margin == rate.margin, @trend.span == @settings.smoothing
   claim @trend.follows(@history, @settings.max_gap)
 
-  // Each batch takes some time, so their count can't overflow.
-  claim @batch == 1 or @latest is some(latest) and @batch <= latest.micros() + (1 << 60) + 1
+  // Each batch takes at least a microsecond, so their count can't overflow.
+  claim @batch == 1 or @latest is some(latest) and @batch <= latest.micros() - earliest_micros + 1
 
   // The next event is dated from the baseline or from the newest stretch, so neither may reach
   // back.
@@ -219,20 +222,31 @@ pub fn Detector.add(edit self, reading: Reading) -> ignorable Event?
     fail OutOfOrder { time: reading.time, latest }
   }
 
-  ends_gap = @gap_before(reading.time) is not none
-  if @has_rested_by(reading.time) {
-    @batch += 1
-    @settings.is_charged = false
-    @events.clear()
-    @began = none
-    @evidence.clear()
-    @tracker = Tracker.new(@settings)
-    @seen = proof_only([])
+  if not @has_rested_by(reading.time) { return @advance(reading) }
+  @begin_next_batch(reading)
+  none
+}
+
+// Takes a reading into this batch, and returns the event that it confirms, if any.
+fn Detector.advance(edit self, reading: Reading) -> ignorable Event? {
+  proved require @accepts(reading)
+
+  // These are what `add` needs from the lemmas below.
+  claim if result is some(event) {
+    every doubted: Duration {
+      noise.is_shown_without(doubted, @seen, @settings, old @events, event)
+    }
+  }
+
+  claim if (old self).phase() is :preheating and @phase() is not :preheating {
+    every doubted: Duration {
+      noise.is_charge_shown_without(doubted, @seen, @settings, reading.time)
+    }
   }
 
   // A loose probe tends to misread just as it drops out and just as it comes back. Those readings
   // mustn't count as having agreed for the whole of the gap.
-  if ends_gap {
+  if @gap_before(reading.time) is not none {
     @evidence.clear()
     @trend.clear()
   }
@@ -256,6 +270,23 @@ pub fn Detector.add(edit self, reading: Reading) -> ignorable Event?
   proof lemmas.event_is_shown(@seen, @settings, @tracker.charge, baseline, stretch, @events, event)
   @events.push(event)
   event
+}
+
+// The next batch is a new detector that has had its first reading. Only the count of batches and
+// the rate of rise carry over.
+fn Detector.begin_next_batch(edit self, first: Reading) {
+  proved require @accepts(first), @has_rested_by(first.time)
+
+  var next = Detector(Settings { ..@settings, is_charged: false })
+  next.advance(first)
+  @advance(first)  // This keeps the rate of rise unbroken.
+  self = Detector { ..next, batch: @batch + 1, trend: @trend, history: @history }
+}
+
+// `add` wouldn't refuse this reading.
+spec fn Detector.accepts(self, reading: Reading) -> Bool {
+  @settings.believes(reading.temperature)
+    and if @latest is some(latest) { latest < reading.time } else { true }
 }
 
 // Use this in place of `add` for the reading at which first crack was heard. If the batch is
@@ -287,26 +318,39 @@ pub fn Detector.add_first_crack(edit self, reading: Reading) -> ignorable List<E
     }
   }
 
-  // If this very reading confirms the threshold, nobody has been told yet, so the crack replaces
-  // it.
-  if @add(reading)?.kind == :browning_end { _ = @events.pop() }
+  confirmed = @add(reading)
+  if @phase() is :browning or confirmed?.kind == :browning_end { @end_browning_at(reading) }
+  @events.filter(event => event.announced == reading.time)
+}
 
-  if @events.last()?.kind == :dry_end {
-    stretch = if @evidence.is_full() { Stretch.of(@evidence.readings()) } else { none }
-    crack = Event {
-      kind: :browning_end,
-      time: reading.time,
-      temperature: reading.temperature,
-      announced: reading.time,
-    }
+// Makes the newest reading the end of browning. If it has just confirmed the threshold, nobody has
+// been told yet, so the crack replaces that.
+fn Detector.end_browning_at(edit self, newest: Reading) {
+  proved require @seen.last() == newest
+  proved require @phase() is :browning
+    or @phase() is :developing and @events.last()?.announced == newest.time
 
-    prove @events.size == 2
-    @tracker.begin(:developing, stretch)
-    @events.push(crack)
-    prove @events.last() == crack
+  stretch = if @evidence.is_full() { Stretch.of(@evidence.readings()) } else { none }
+  crack = Event {
+    kind: :browning_end,
+    time: newest.time,
+    temperature: newest.temperature,
+    announced: newest.time,
   }
 
-  @events.filter(event => event.announced == reading.time)
+  // The stretch is fit to be the baseline.
+  proof lemmas.window_is_shortest(@evidence, @seen, @settings)
+  proof if stretch is some(now) { lemmas.window_is_evidence(@evidence, @seen, @settings, now) }
+
+  if @phase() is :developing { _ = @events.pop() }
+
+  // The turning point and the end of drying are all that came before, so the crack is in order.
+  prove @events.size == 2
+  @tracker.begin(:developing, stretch)
+  @events.push(crack)
+
+  // So the phase is again the one that the last event began, as the type claims.
+  prove @events.last() == crack
 }
 
 // Takes the next reading by `add_first_crack` if it's marked, and otherwise by `add`. Returns the

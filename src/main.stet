@@ -54,7 +54,11 @@ fn Command.handle(edit self, row: recording.Row, line_number: Int) {
   }
 
   outcome = @replay.feed(row)
-  for note in @note_taker.on_row(outcome, row.is_marked, line_number, @replay.detector) {
+  row_notes = @note_taker.on_row(outcome, row.is_marked, line_number, @replay.detector)
+  for i, note in row_notes {
+    invariant (any print_note(printed) returned _ { printed is :no_first_crack(_, _) })
+      == row_notes[..i].any(earlier => earlier is :no_first_crack(_, _))
+
     print_note(note)
   }
 

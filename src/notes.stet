@@ -33,6 +33,9 @@ pub fn NoteTaker.on_row(
   line_number: Int,
   detector: Detector,
 ) -> List<Note> {
+  claim result.any(note => note is :no_first_crack(_, _))
+    == (@expects_marks and outcome is :used(used) and used.ends_browning_with_no_mark())
+
   var notes = List<Note>()
   match outcome {
     :used(used) => {
@@ -60,11 +63,11 @@ fn NoteTaker.on_used(self, used: Used, line_number: Int, detector: Detector) -> 
   var notes = List<Note>()
   if used.gap is some(length) { notes.push(:gap(length, used.reading.time)) }
 
-  is_mark_used = used.is_marked and used.announced.last()?.kind == :browning_end
-  if used.is_marked and not is_mark_used { notes.push(:mark_unused(line_number, detector.phase())) }
+  if used.is_marked and not used.is_mark_used() {
+    notes.push(:mark_unused(line_number, detector.phase()))
+  }
 
-  ends_browning = used.phase_before is :browning and not used.announced.is_empty()
-  if @expects_marks and ends_browning and not is_mark_used {
+  if @expects_marks and used.ends_browning_with_no_mark() {
     notes.push(:no_first_crack(detector.batch, detector.phase() is :cooling))
   }
 

@@ -20,6 +20,12 @@ pub data Used {
   announced: List<Event>,
 }
 
+pub fn Used.is_mark_used(self) -> Bool { @is_marked and @announced.last()?.kind == :browning_end }
+
+pub fn Used.ends_browning_with_no_mark(self) -> Bool {
+  @phase_before is :browning and not @announced.is_empty() and not @is_mark_used()
+}
+
 // Where the latest press for first crack has got to.
 pub type Mark =
   | absent     // The latest reading that was used had no mark, and none has come since.
@@ -38,6 +44,14 @@ pub fn Replay.new(settings: roast.Settings, from: Duration?) -> Replay {
 
 // Takes the next row. It fails for a believable reading that's earlier than the last one used.
 pub fn Replay.feed(edit self, row: Row) -> Outcome {
+  // The outcome says truly whether the batch left browning other than at a mark.
+  claim if succeeds {
+    (result is :used(used) and used.ends_browning_with_no_mark())
+      == ((old @detector).phase() is :browning
+        and @detector.phase() is not :browning
+        and not (@mark is :on_latest and @detector.events.last()?.time == @detector.latest))
+  }
+
   outcome: Outcome = match row.content {
     :reading(reading) => @offer(reading, row.is_marked or @mark is :waiting)
     :off_scale(temperature) => :unbelievable(temperature)

@@ -35,53 +35,81 @@ fn excess_fall(from: Run, to: Run, settings: Settings) -> F64 {
     - F64(settings.drift) * (to.end() - from.start()).float_seconds() / 60.0
 }
 
-// The charge is dated from the highest edge of the first sharp fall.
+// The runs that end at this time or later.
+fn runs_since(time: Duration, runs: [Run]) -> List<Run> { runs.filter(run => run.end() >= time) }
+
+// `edge` is the run that a fall is measured from, and `landing` is the one that confirms it.
+data SharpFall { edge: Run, landing: Run }
+
+// Finds the first run that has fallen sharply by `depth`, and the highest edge before it.
+fn first_sharp_fall(runs: [Run], depth: Degrees, settings: Settings) -> SharpFall? {
+  for i, now in runs {
+    edge = runs[..i].reversed().max_by(run => excess_fall(run, now, settings)) else now
+    if excess_fall(edge, now, settings) >= F64(depth) { return SharpFall { edge, landing: now } }
+  }
+
+  none
+}
+
 pub fn model_charge(readings: [Reading], settings: Settings) -> Charge? {
   if settings.is_charged {
     return Charge { time: (try readings.first()).time, temperature: none }
   }
 
-  runs = runs_in(readings, settings)
-  for i, now in runs {
-    edge = runs[..i].reversed().max_by(run => excess_fall(run, now, settings)) else now
-    if excess_fall(edge, now, settings) >= F64(settings.charge_fall) {
-      return Charge { time: edge.end(), temperature: edge.low() }
+  fall = try first_sharp_fall(runs_in(readings, settings), settings.charge_fall, settings)
+  Charge { time: fall.edge.end(), temperature: fall.edge.low() }
+}
+
+fn model_turn(runs: [Run], settings: Settings) -> Event? {
+  charging = if settings.is_charged {
+    copy runs
+  } else {
+    runs_since((try first_sharp_fall(runs, settings.charge_fall, settings)).landing.end(), runs)
+  }
+
+  for i, now in charging {
+    bottom = charging[..i].min_by(run => run.high()) else now
+    if now.low() >= bottom.high() + settings.turn_rise {
+      time = (bottom.start() + bottom.end()) / 2
+      return Event { kind: :turning_point, time, temperature: bottom.high(), announced: now.end() }
     }
   }
 
   none
 }
 
-fn model_unmarked_events(readings: [Reading], settings: Settings) -> List<Event> {
-  runs = runs_in(readings, settings)
-  var events = List<Event>(), is_charged = settings.is_charged, phase_start = 0
-  for i, now in runs {
-    earlier = runs[phase_start..i]
-    edge = earlier.reversed().max_by(run => excess_fall(run, now, settings)) else now
-    bottom = earlier.min_by(run => run.high()) else now
-    fall = excess_fall(edge, now, settings)
-    last = events.last()?.kind
-    var found: (EventKind, Duration, Degrees)? = none
-    if not is_charged {
-      if fall >= F64(settings.charge_fall) { (is_charged, phase_start) = (true, i) }
-    } else if last is none {
-      if now.low() >= bottom.high() + settings.turn_rise {
-        found = (:turning_point, (bottom.start() + bottom.end()) / 2, bottom.high())
-      }
-    } else if last == :dump {
-      break
-    } else if fall >= F64(settings.dump_fall) {
-      found = (:dump, edge.end(), edge.low())
-    } else if last == :turning_point and now.low() >= settings.dry_end {
-      found = (:dry_end, now.start(), now.low())
-    } else if last == :dry_end and now.low() >= settings.browning_end {
-      found = (:browning_end, now.start(), now.low())
-    }
+// The dump that would follow `last`, if no other event came first.
+fn model_dump(last: Event, runs: [Run], settings: Settings) -> Event? {
+  fall = try first_sharp_fall(runs_since(last.announced, runs), settings.dump_fall, settings)
+  Event {
+    kind: :dump,
+    time: fall.edge.end(),
+    temperature: fall.edge.low(),
+    announced: fall.landing.end(),
+  }
+}
 
-    if found is some((kind, time, temperature)) {
-      events.push(Event { kind, time, temperature, announced: now.end() })
-      phase_start = i
-    }
+// The event that follows `last`, if no reading is marked. A dump wins a tie with a threshold.
+fn model_next_event(last: Event, runs: [Run], settings: Settings) -> Event? {
+  (kind, level) = match last.kind {
+    :turning_point => (EventKind.dry_end, settings.dry_end)
+    :dry_end => (EventKind.browning_end, settings.browning_end)
+    :browning_end => return model_dump(last, runs, settings)
+    :dump => return none
+  }
+
+  dump = model_dump(last, runs, settings)
+  reached =
+    runs.first_where(run => run.end() > last.announced and run.low() >= level) else return dump
+  if dump is some(sooner) and sooner.announced <= reached.end() { return dump }
+  Event { kind, time: reached.start(), temperature: reached.low(), announced: reached.end() }
+}
+
+fn model_unmarked_events(runs: [Run], settings: Settings) -> List<Event> {
+  var events = List<Event>(), next = model_turn(runs, settings)
+  while next is some(event) {
+    events.push(event)
+    next = model_next_event(event, runs, settings)
   }
 
   events
@@ -94,7 +122,8 @@ pub fn model_events(
   settings: Settings,
   cracks: [Duration] = [],
 ) -> List<Event> {
-  unmarked = model_unmarked_events(readings, settings)
+  runs = runs_in(readings, settings)
+  unmarked = model_unmarked_events(runs, settings)
   dried = unmarked.first_where(event => event.kind == :dry_end) else return unmarked
   crack = readings.first_where(
     reading => cracks.has(reading.time) and reading.time >= dried.announced
@@ -111,16 +140,8 @@ pub fn model_events(
     announced: crack.time,
   }
 
-  runs = runs_in(readings, settings).filter(run => run.end() >= crack.time)
-  for i, now in runs {
-    edge = runs[..i].reversed().max_by(run => excess_fall(run, now, settings)) else now
-    if excess_fall(edge, now, settings) >= F64(settings.dump_fall) {
-      dump = Event { kind: :dump, time: edge.end(), temperature: edge.low(), announced: now.end() }
-      return [unmarked[0], dried, browned, dump]
-    }
-  }
-
-  [unmarked[0], dried, browned]
+  dump = model_dump(browned, runs, settings) else return [unmarked[0], dried, browned]
+  [unmarked[0], dried, browned, dump]
 }
 
 // ## The rate of rise

@@ -1,21 +1,10 @@
 import ./curves { curve, ordinary_roast, with_gap, with_noise_at }
-
-// The range is wide, so that the wild readings in these tests aren't just left out.
-const usual = Settings {
-  dry_end: 150,
-  browning_end: 196,
-  min_temperature: -9999,
-  max_temperature: 9999,
-}
+import ./driver { events_in, usual }
 
 fn detector_after(readings: [Reading], settings: Settings = usual) -> Detector {
   var detector = Detector(settings)
   for reading in readings { detector.add(reading) }
   detector
-}
-
-fn events_in(readings: [Reading], settings: Settings = usual) -> List<Event> {
-  detector_after(readings, settings).events
 }
 
 fn kinds_in(readings: [Reading]) -> List<EventKind> { events_in(readings).map(event => event.kind) }
@@ -372,16 +361,6 @@ test "a batch that's longer than a Duration can hold still adds up" {
 // ## A marked first crack
 // The ordinary roast announces the end of drying at 263 s, and of browning at 539 s.
 
-fn events_with_cracks(readings: [Reading], cracks: [Duration]) -> List<Event> {
-  var detector = Detector(usual), announced = List<Event>()
-  for reading in readings {
-    announced += detector.feed(reading, cracks.has(reading.time))
-  }
-
-  expect detector.events == announced
-  announced
-}
-
 fn crack_at(time: Duration, temperature: Degrees) -> Event {
   Event { kind: :browning_end, time, temperature, announced: time }
 }
@@ -390,45 +369,45 @@ test "browning ends at the marked reading, even one that confirms a threshold" {
   crack = each(crack_at(263s, 150.5), crack_at(500s, 190), crack_at(539s, 196.5))
   var expected = events_in(ordinary_roast())
   expected[2] = crack
-  expect events_with_cracks(ordinary_roast(), [crack.time]) == expected
+  expect events_in(ordinary_roast(), cracks: [crack.time]) == expected
 }
 
 test "a mark before drying has ended, or after browning has, changes nothing" {
   time = each(-30s, 50s, 91s, 262s, 540s, 656s, 700s)
-  expect events_with_cracks(ordinary_roast(), [time]) == events_in(ordinary_roast())
+  expect events_in(ordinary_roast(), cracks: [time]) == events_in(ordinary_roast())
 }
 
 test "of several marks, the first that comes while browning is used" {
-  expect events_with_cracks(ordinary_roast(), [200s, 500s, 501s, 530s])
-    == events_with_cracks(ordinary_roast(), [500s])
+  expect events_in(ordinary_roast(), cracks: [200s, 500s, 501s, 530s])
+    == events_in(ordinary_roast(), cracks: [500s])
 }
 
 test "a noisy marked reading gives its own temperature, and causes no dump" {
   noise: Degrees = each(0, 9999)
   var expected = events_in(ordinary_roast())
   expected[2] = crack_at(500s, noise)
-  expect events_with_cracks(with_noise_at(ordinary_roast(), 530, noise), [500s]) == expected
+  expect events_in(with_noise_at(ordinary_roast(), 530, noise), cracks: [500s]) == expected
 }
 
 test "a dump comes first if the marked reading confirms it" {
   readings = curve([(0, 200), (60, 90), (400, 180), (460, 60)])
   events = events_in(readings)
-  expect events[2].kind == :dump and events_with_cracks(readings, [events[2].announced]) == events
+  expect events[2].kind == :dump and events_in(readings, cracks: [events[2].announced]) == events
 }
 
 test "the dump's fall is measured from a stretch that ends at the mark or later" {
   readings = curve([(0, 200), (60, 90), (390, 180), (400, 180), (405, 165), (460, 165)])
-  expect events_with_cracks(readings, [400s])[2..]
+  expect events_in(readings, cracks: [400s])[2..]
     == [crack_at(400s, 180), Event { kind: :dump, time: 400s, temperature: 180, announced: 407s }]
 
   // Too little of the fall is left after this mark.
-  expect events_with_cracks(readings, [403s])[2..] == [crack_at(403s, 171)]
+  expect events_in(readings, cracks: [403s])[2..] == [crack_at(403s, 171)]
 }
 
 test "a mark just after a gap needs no stretch, and no dump is dated before it" {
   readings = with_gap(curve([(0, 200), (60, 90), (400, 180), (460, 60)]), 400s, 420s)
   expect events_in(readings)[2].time == 400s
-  expect events_with_cracks(readings, [420s])[2..]
+  expect events_in(readings, cracks: [420s])[2..]
     == [crack_at(420s, 140), Event { kind: :dump, time: 423s, temperature: 134, announced: 432s }]
 }
 

@@ -2,19 +2,10 @@
 import math { pi }
 import random
 import ./curves { with_noise_at }
+import ./driver { events_in }
 import ./models { Told, model_charge, model_day, model_events, model_rate, runs_in }
 import ./roast {
   Degrees, Detector, Event, EventKind, OutOfOrder, Reading, Settings, Summary, Unbelievable,
-}
-
-fn events_in(readings: [Reading], settings: Settings) -> List<Event> {
-  var detector = Detector(settings), announced = List<Event>()
-  for reading in readings {
-    if detector.add(reading) is some(event) { announced.push(event) }
-  }
-
-  expect detector.events == announced
-  announced
 }
 
 fn believing_all(settings: Settings) -> Settings {

@@ -1,8 +1,9 @@
 // These tests run the real main on a simulated machine.
 import random
 import server/scenarios { CommandResult, becomes_true, run_command, start_command }
+import ./command_tests/recordings { Recording, as_lines, replay, spaced }
 import ./roast/curves { curve, ordinary_roast, with_gap }
-import ./roast/roast { Reading }
+import ./roast/roast { Degrees, Reading }
 
 const thresholds = "--dry-end 150 --browning-end 196"
 
@@ -16,21 +17,20 @@ const ordinary_events: List<Text> = [
 const no_turn_note =
   "roast: found no turning point (if the replay starts during the beans' fall, see --is-charged)\n"
 
-fn rows(readings: [Reading]) -> Text {
-  readings.map(reading => "{reading.time.float_seconds()},{reading.temperature}\n").join("")
-}
-
-fn recorded(readings: [Reading]) -> Text { "time,temperature\n{rows(readings)}" }
-
 fn with_tool(scene: fn()) {
-  scenarios.run(main, autostart: false, files: [("roast.csv", recorded(ordinary_roast()))], scene)
+  scenarios.run(
+    main,
+    autostart: false,
+    files: [("roast.csv", Recording(ordinary_roast()).text())],
+    scene,
+  )
 }
 
 test "a roast is replayed from a file or from standard input" with scenarios {
   with_tool(() => {
     expected = CommandResult { stdout: ordinary_events.join("") }
     expect run_command("roast.csv {thresholds}") == expected
-    expect run_command(thresholds, input: recorded(ordinary_roast())) == expected
+    expect replay(thresholds, Recording(ordinary_roast())) == expected
   })
 }
 
@@ -55,10 +55,12 @@ test "--curve prints each reading with its rate of rise and phase" with scenario
 test "an event is printed as soon as its reading arrives" with scenarios {
   with_tool(() => {
     process = start_command(thresholds)
-    process.type_text(recorded(ordinary_roast().filter(reading => reading.time <= 91s)))
+    process.type_text(Recording(ordinary_roast().filter(reading => reading.time <= 91s)).text())
     expect becomes_true(1s, () => process.stdout() == ordinary_events[0])
 
-    process.type_text(rows(ordinary_roast().filter(reading => reading.time > 91s)))
+    process.type_text(
+      as_lines(Recording(ordinary_roast().filter(reading => reading.time > 91s)).rows)
+    )
     process.close_input()
     expect process.wait_for_exit(1m) == 0
     expect process.stdout() == ordinary_events.join("")
@@ -66,16 +68,16 @@ test "an event is printed as soon as its reading arrives" with scenarios {
 }
 
 test "a bad line stops the replay, and the events before it stand" with scenarios {
-  half = recorded(ordinary_roast()[..300])
+  half = Recording(ordinary_roast()[..300])
   with_tool(() => {
     stdout = ordinary_events[..2].join("")
-    expect run_command(thresholds, input: "{half}270,hot\n") == CommandResult {
+    expect replay(thresholds, half.then(["270,hot"])) == CommandResult {
       exit_code: 1,
       stdout,
       stderr: "roast: line 302: temperature: must be a number\n",
     }
 
-    expect run_command(thresholds, input: "{half}268,152\n") == CommandResult {
+    expect replay(thresholds, half.then(["268,152"])) == CommandResult {
       exit_code: 1,
       stdout,
       stderr: "roast: line 302: the time 268s isn't after the last one, 269s\n",
@@ -101,26 +103,25 @@ test "blank lines and the lines of a long note are counted" with scenarios {
 
 test "a gap and a missed charge are pointed out" with scenarios {
   with_tool(() => {
-    expect run_command(thresholds, input: recorded(with_gap(ordinary_roast(), 300s, 330s)))
-      == CommandResult {
-        stdout: ordinary_events.join(""),
-        stderr: "roast: no readings for 30s before 330s (see --max-gap)\n",
-      }
+    expect replay(thresholds, Recording(with_gap(ordinary_roast(), 300s, 330s))) == CommandResult {
+      stdout: ordinary_events.join(""),
+      stderr: "roast: no readings for 30s before 330s (see --max-gap)\n",
+    }
 
-    late = recorded(ordinary_roast()[90..])
-    expect run_command(thresholds, input: late) == CommandResult { stderr: no_turn_note }
+    late = Recording(ordinary_roast()[90..])
+    expect replay(thresholds, late) == CommandResult { stderr: no_turn_note }
   })
 }
 
 test "the options that those notes suggest do help" with scenarios {
   with_tool(() => {
-    expect run_command("{thresholds} --is-charged", input: recorded(ordinary_roast()[90..]))
+    expect replay("{thresholds} --is-charged", Recording(ordinary_roast()[90..]))
       == CommandResult { stdout: ordinary_events.join("") }
 
     // Every wait in a log that was kept by hand is a gap, until the limit is raised.
-    by_hand = recorded(ordinary_roast(20s))
-    expect run_command(thresholds, input: by_hand).stdout == ""
-    expect run_command("{thresholds} --max-gap 20s", input: by_hand) == CommandResult {
+    by_hand = Recording(ordinary_roast(20s))
+    expect replay(thresholds, by_hand).stdout == ""
+    expect replay("{thresholds} --max-gap 20s", by_hand) == CommandResult {
       stdout: [
         "  1:20  turning point     93.3°  announced at 2:10\n",
         "  4:30  end of drying    151.7°  announced at 4:50\n",
@@ -135,7 +136,7 @@ const sample: [u8] = embed "../samples/roast.csv"
 
 test "the sample gives what README.md shows" with scenarios {
   with_tool(() => {
-    expect run_command(thresholds, input: sample.utf8_lossy()) == CommandResult {
+    expect replay(thresholds, Recording.of_sample(sample)) == CommandResult {
       stdout: [
         "  1:18  turning point     98.8°  announced at 1:48\n",
         "  4:46  end of drying    150.2°  announced at 4:50\n",
@@ -177,16 +178,6 @@ test "wrong options and missing files exit with 2" with scenarios {
 
 // ## A failed probe
 
-// Writes a recording with a reading every 3 s.
-fn every_3s(temperatures: [Int]) -> Text { recorded(spaced(0s, 3s, temperatures)) }
-
-fn spaced(start: Duration, step: Duration, temperatures: [Int]) -> List<Reading> {
-  List.filled_by(temperatures.size, i => Reading {
-    time: start + i * step,
-    temperature: roast.Degrees(temperatures[i]),
-  })
-}
-
 fn unbelievable_note(line_number: Int, temperature: Str) -> Text {
   "roast: line {line_number}: {temperature}° isn't believable, so it's left out"
     + " (see --min-temperature and --max-temperature)\n"
@@ -194,11 +185,13 @@ fn unbelievable_note(line_number: Int, temperature: Str) -> Text {
 
 test "a probe that reads -1 for a while isn't a dump" with scenarios {
   with_tool(() => {
-    input = every_3s(
-      [200, 200, 150, 120, 100, 98, 99, 104, 110, 130, 151, 160]
-        + [-1, -1, 180, 197, 200, 205, 206, 180, 160]
+    input = Recording(
+      spaced(
+        [200, 200, 150, 120, 100, 98, 99, 104, 110, 130, 151, 160]
+          + [-1, -1, 180, 197, 200, 205, 206, 180, 160]
+      )
     )
-    expect run_command(thresholds, input: input) == CommandResult {
+    expect replay(thresholds, input) == CommandResult {
       stdout: [
         "  0:16  turning point     99.0°  announced at 0:24\n",
         "  0:30  end of drying    151.0°  announced at 0:33\n",
@@ -212,11 +205,13 @@ test "a probe that reads -1 for a while isn't a dump" with scenarios {
 
 test "zeros aren't a turning point, and 1372 isn't a threshold" with scenarios {
   with_tool(() => {
-    input = every_3s(
-      [200, 200, 150, 120, 0, 0, 100, 98, 99, 104, 110, 1372, 1372]
-        + [130, 151, 160, 180, 197, 200, 205, 206, 180, 160]
+    input = Recording(
+      spaced(
+        [200, 200, 150, 120, 0, 0, 100, 98, 99, 104, 110, 1372, 1372]
+          + [130, 151, 160, 180, 197, 200, 205, 206, 180, 160]
+      )
     )
-    expect run_command(thresholds, input: input) == CommandResult {
+    expect replay(thresholds, input) == CommandResult {
       stdout: [
         "  0:22  turning point     99.0°  announced at 0:30\n",
         "  0:42  end of drying    151.0°  announced at 0:45\n",
@@ -231,8 +226,11 @@ test "zeros aren't a turning point, and 1372 isn't a threshold" with scenarios {
 test "a rounded reading that's out of range has no row in the curve, whatever its time"
     with scenarios {
   with_tool(() => {
-    input = "time,temperature\n0,0.999\n1,1\n2,0.9996\n1,-1\n3,600.001\n3,600\n9999,0\n4,200\n"
-    expect run_command("{thresholds} --curve", input: input) == CommandResult {
+    input = Recording {
+      rows: ["0,0.999", "1,1", "2,0.9996", "1,-1", "3,600.001", "3,600", "9999,0", "4,200"],
+    }
+
+    expect replay("{thresholds} --curve", input) == CommandResult {
       stdout: "time,temperature,rate_of_rise,phase\n"
         + "1,1,,preheating\n2,1,,preheating\n3,600,,preheating\n4,200,,preheating\n",
       stderr: unbelievable_note(2, "0.999")
@@ -245,11 +243,13 @@ test "a rounded reading that's out of range has no row in the curve, whatever it
 
 test "a long run of unbelievable readings makes a gap" with scenarios {
   with_tool(() => {
-    input = every_3s(
-      [200, 200, 150, 120, 100, 98, 99, 104, 110, 130, 148, 150]
-        + [32, 32, 32, 32, 32, 165, 168, 180, 197, 200, 205, 206, 180, 160]
+    input = Recording(
+      spaced(
+        [200, 200, 150, 120, 100, 98, 99, 104, 110, 130, 148, 150]
+          + [32, 32, 32, 32, 32, 165, 168, 180, 197, 200, 205, 206, 180, 160]
+      )
     )
-    expect run_command("{thresholds} --min-temperature 40", input: input) == CommandResult {
+    expect replay("{thresholds} --min-temperature 40", input) == CommandResult {
       stdout: [
         "  0:16  turning point     99.0°  announced at 0:24\n",
         "  0:51  end of drying    165.0°  announced at 0:54\n",
@@ -265,14 +265,14 @@ test "a long run of unbelievable readings makes a gap" with scenarios {
 test "a temperature that's too large to hold is left out like any other" with scenarios {
   with_tool(() => {
     (wild, shown) = each(("9.9e37", "9.9e+37"), ("-1e30", "-1e+30"), ("inf", "Infinity"))
-    input = "{recorded(ordinary_roast()[..300])}270,{wild}\n270,-1\n{rows(ordinary_roast()[300..])}"
-    expect run_command(thresholds, input: input)
+    input = Recording(ordinary_roast()).with_rows_before(270, ["270,{wild}", "270,-1"])
+    expect replay(thresholds, input)
       == CommandResult { stdout: ordinary_events.join(""), stderr: unbelievable_note(302, shown) }
   })
 }
 
 // The beans go in at 3 s, and the dump is announced by the last reading, at 54 s.
-const short_roast: List<Int> = [
+const short_roast: List<Degrees> = [
   200, 200, 150, 120, 100, 98, 99, 104, 110, 130, 151, 160, 180, 197, 200, 205, 206, 180, 160,
 ]
 
@@ -286,8 +286,8 @@ const short_roast_events: List<Text> = [
 test "NaN is left out like an unbelievable temperature, however it's written" with scenarios {
   with_tool(() => {
     nan = each("NaN", "nan", "NAN", "nAn", "-nan")
-    input = every_3s(short_roast).replace("\n27,", "\n25,{nan}\n26,nan\n27,")
-    expect run_command(thresholds, input: input)
+    input = Recording(spaced(short_roast)).with_rows_before(27, ["25,{nan}", "26,nan"])
+    expect replay(thresholds, input)
       == CommandResult { stdout: short_roast_events.join(""), stderr: unbelievable_note(11, "NaN") }
   })
 }
@@ -301,9 +301,10 @@ fn repeated_note(line_number: Int, time: Duration) -> Text {
 test "a repeated time is skipped, with one note, and an earlier time still stops the replay"
     with scenarios {
   with_tool(() => {
-    input = every_3s([200, 200, 150, 120, 100, 98, 99, 104, 110, 130, 151])
-      + "30,90\n33,160\n36,100\n36,100\n39,180\n42,197\n45,200\n44,201\n48,205\n"
-    expect run_command(thresholds, input: input) == CommandResult {
+    input = Recording(spaced([200, 200, 150, 120, 100, 98, 99, 104, 110, 130, 151])).then([
+      "30,90", "33,160", "36,100", "36,100", "39,180", "42,197", "45,200", "44,201", "48,205",
+    ])
+    expect replay(thresholds, input) == CommandResult {
       exit_code: 1,
       stdout: [
         "  0:16  turning point     99.0°  announced at 0:24\n",
@@ -320,7 +321,7 @@ test "a log of two readings a second may be stamped in whole seconds" with scena
   readings = ordinary_roast(500ms)
     .map(reading => Reading { ..reading, time: reading.time.ms().floor_div(1000) * 1s })
   with_tool(() => {
-    expect run_command(thresholds, input: recorded(readings))
+    expect replay(thresholds, Recording(readings))
       == CommandResult { stdout: ordinary_events.join(""), stderr: repeated_note(3, -30s) }
   })
 }
@@ -328,8 +329,8 @@ test "a log of two readings a second may be stamped in whole seconds" with scena
 test "only a reading that was used can be repeated, and a repeat ends a run of wild ones"
     with scenarios {
   with_tool(() => {
-    input = "time,temperature\n1,-1\n1,200\n1,-2\n1,201\n1,-3\n2,\n2,-4\n2,202\n"
-    expect run_command("{thresholds} --curve", input: input) == CommandResult {
+    input = Recording { rows: ["1,-1", "1,200", "1,-2", "1,201", "1,-3", "2,", "2,-4", "2,202"] }
+    expect replay("{thresholds} --curve", input) == CommandResult {
       stdout: "time,temperature,rate_of_rise,phase\n1,200,,preheating\n2,202,,preheating\n",
       stderr: unbelievable_note(2, "-1")
         + unbelievable_note(4, "-2")
@@ -344,7 +345,7 @@ test "only a reading that was used can be repeated, and a repeat ends a run of w
 // some of those are unbelievable.
 fn noisy_roast(edit rng: random.Rng) -> List<Reading> {
   ordinary_roast(4s).map(reading => if rng.chance(0.05) {
-    Reading { ..reading, temperature: roast.Degrees(rng.between(-100, 700)) }
+    Reading { ..reading, temperature: Degrees(rng.between(-100, 700)) }
   } else {
     reading
   })
@@ -357,8 +358,8 @@ test "sending any rows again changes nothing that's printed" (seed: u64, shows_c
   stuttered = readings.flat_map(reading => List.filled(rng.between(1, 3), reading))
   command = if shows_curve { "{thresholds} --curve" } else { "{thresholds}" }
   with_tool(() => {
-    once = run_command(command, input: recorded(readings))
-    again = run_command(command, input: recorded(stuttered))
+    once = replay(command, Recording(readings))
+    again = replay(command, Recording(stuttered))
     expect again.exit_code == 0 and again.stdout == once.stdout
     expect again.stderr.count("repeated") == 1
     expect again.stderr.count("believable") == once.stderr.count("believable")
@@ -371,7 +372,7 @@ const no_dump_note = "roast: found no dump\n"
 
 test "a recording that ends before the dump says so" with scenarios {
   with_tool(() => {
-    expect run_command(thresholds, input: recorded(ordinary_roast()[..300]))
+    expect replay(thresholds, Recording(ordinary_roast()[..300]))
       == CommandResult { stdout: ordinary_events[..2].join(""), stderr: no_dump_note }
   })
 }
@@ -382,8 +383,8 @@ test "wherever a recording ends, the note says what's missing, unless a bad line
   readings = each(ordinary_roast(10s), curve([(0, 200), (60, 90), (200, 140), (230, 90)], 10s))
   with_tool(() => {
     for end in 0..=readings.size {
-      input = recorded(readings[..end])
-      replayed = run_command(thresholds, input: input)
+      input = Recording(readings[..end])
+      replayed = replay(thresholds, input)
       note = if replayed.stdout.contains("dump") {
         ""
       } else if replayed.stdout.contains("turning point") {
@@ -393,8 +394,8 @@ test "wherever a recording ends, the note says what's missing, unless a bad line
       }
 
       expect replayed.exit_code == 0 and replayed.stderr == note
-      expect run_command("{thresholds} --curve", input: input).stderr == note
-      expect run_command(thresholds, input: "{input}900,hot\n").stderr
+      expect replay("{thresholds} --curve", input).stderr == note
+      expect replay(thresholds, input.then(["900,hot"])).stderr
         == "roast: line {end + 2}: temperature: must be a number\n"
     }
   })
@@ -403,7 +404,7 @@ test "wherever a recording ends, the note says what's missing, unless a bad line
 // ## Saying when the roaster was ready
 
 // The door is opened at 6 s, and the beans go in at 30 s.
-const open_door: List<Int> = [200, 200, 170, 160, 160, 170, 185, 198, 200, 200, 200]
+const open_door: List<Degrees> = [200, 200, 170, 160, 160, 170, 185, 198, 200, 200, 200]
   + [150, 120, 100, 98, 99, 104, 110, 130, 151, 160, 180, 197, 200, 205, 206, 180, 160]
 
 const open_door_events: List<Text> = [
@@ -415,14 +416,14 @@ const open_door_events: List<Text> = [
 
 test "an open door before --from isn't taken for the beans going in" with scenarios {
   with_tool(() => {
-    expect run_command("{thresholds} --from 27", input: every_3s(open_door))
+    expect replay("{thresholds} --from 27", Recording(spaced(open_door)))
       == CommandResult { stdout: open_door_events.join("") }
   })
 }
 
 test "--is-charged speaks of the first reading after --from" with scenarios {
   with_tool(() => {
-    expect run_command("{thresholds} --from 37.5 --is-charged", input: every_3s(open_door[..21]))
+    expect replay("{thresholds} --from 37.5 --is-charged", Recording(spaced(open_door[..21])))
       == CommandResult { stdout: open_door_events[..2].join(""), stderr: no_dump_note }
   })
 }
@@ -435,27 +436,27 @@ test "whatever comes before the start, the replay is that of the rest alone" (
   rest = copy ordinary_roast(4s)[rng.below(30)..]
   from = rest[0].time - rng.between(0, 3) * 500ms
   before = List.filled_by(rng.below(30), _ => if rng.chance(0.7) {
-    Reading { time: from - rng.between(1, 40) * 500ms, temperature: roast.Degrees(rng.below(300)) }
+    Reading { time: from - rng.between(1, 40) * 500ms, temperature: Degrees(rng.below(300)) }
   } else {
     Reading { time: from + rng.between(-40, 40) * 500ms, temperature: -1 }
   })
 
   command = if shows_curve { "{thresholds} --curve" } else { "{thresholds}" }
   with_tool(() => {
-    expect run_command("{command} --from {from.float_seconds()}", input: recorded(before + rest))
-      == run_command(command, input: recorded(rest))
+    expect replay("{command} --from {from.float_seconds()}", Recording(before + rest))
+      == replay(command, Recording(rest))
   })
 }
 
 test "a bad line before --from stops the replay, and so does an earlier time after it"
     with scenarios {
   with_tool(() => {
-    expect run_command("{thresholds} --from 5", input: "time,temperature\n1,hot\n5,200\n")
+    expect replay("{thresholds} --from 5", Recording { rows: ["1,hot", "5,200"] })
       == CommandResult { exit_code: 1, stderr: "roast: line 2: temperature: must be a number\n" }
 
     // The replay begins at line 4, and only then are there notes.
-    input = "time,temperature\n6,1e30\n4,200\n5,200\n6,-1\n4,200\n"
-    expect run_command("{thresholds} --from 5", input: input) == CommandResult {
+    input = Recording { rows: ["6,1e30", "4,200", "5,200", "6,-1", "4,200"] }
+    expect replay("{thresholds} --from 5", input) == CommandResult {
       exit_code: 1,
       stderr: unbelievable_note(5, "-1")
         + "roast: line 6: the time 4s isn't after the last one, 5s\n",
@@ -466,17 +467,18 @@ test "a bad line before --from stops the replay, and so does an earlier time aft
 // ## A day
 
 // The drum heats up again after the short roast. The rest is over at 114 s.
-fn two_batches() -> Text {
-  every_3s(short_roast)
-    + "64,130\n74,120\n84,140\n94,165\n104,190\n114,195\n117,196\n120,160\n123,130\n126,105\n"
-    + "129,101\n132,102\n135,106\n138,112\n141,135\n144,152\n147,158\n150,170\n153,185\n156,198\n"
-    + "159,202\n162,207\n165,208\n168,185\n171,165\n181,150\n191,140\n201,135\n211,133\n221,131\n"
-    + "231,130\n241,129\n251,128\n"
+fn two_batches() -> Recording {
+  Recording(spaced(short_roast)).then([
+    "64,130", "74,120", "84,140", "94,165", "104,190", "114,195", "117,196", "120,160", "123,130",
+    "126,105", "129,101", "132,102", "135,106", "138,112", "141,135", "144,152", "147,158",
+    "150,170", "153,185", "156,198", "159,202", "162,207", "165,208", "168,185", "171,165",
+    "181,150", "191,140", "201,135", "211,133", "221,131", "231,130", "241,129", "251,128",
+  ])
 }
 
 test "--day numbers each batch, and the drum cooling off at the end gets no note" with scenarios {
   with_tool(() => {
-    expect run_command("{thresholds} --day", input: two_batches()) == CommandResult {
+    expect replay("{thresholds} --day", two_batches()) == CommandResult {
       stdout: [
         "batch 1\n",
         short_roast_events.join(""),
@@ -488,9 +490,9 @@ test "--day numbers each batch, and the drum cooling off at the end gets no note
       ].join(""),
     }
 
-    expect run_command("{thresholds} --rest 5s", input: two_batches())
+    expect replay("{thresholds} --rest 5s", two_batches())
       == CommandResult { stdout: short_roast_events.join("") }
-    expect run_command("{thresholds} --day --rest 0s", input: two_batches()) == CommandResult {
+    expect replay("{thresholds} --day --rest 0s", two_batches()) == CommandResult {
       exit_code: 2,
       stderr: "roast: --rest: has to be longer than 0s (see --help)\n",
     }
@@ -499,41 +501,41 @@ test "--day numbers each batch, and the drum cooling off at the end gets no note
 
 test "a day's curve has the batch, and its rate runs on unbroken" with scenarios {
   with_tool(() => {
-    input = every_3s([200, 200, 150, 120, 100, 100, 105, 110, 115, 100, 90, 96, 120])
-      + "36,60\n39,140\n42,160\n45,160\n48,120\n51,100\n"
-    expect run_command("{thresholds} --day --curve --rest 6s --smoothing 6s", input: input)
-      == CommandResult {
-        stdout: """
-          time,temperature,rate_of_rise,phase,batch
-          0,200,,preheating,1
-          3,200,,preheating,1
-          6,150,,preheating,1
-          9,120,,charging,1
-          12,100,-800.0,charging,1
-          15,100,-500.0,charging,1
-          18,105,-200.0,charging,1
-          21,110,50.0,drying,1
-          24,115,100.0,drying,1
-          27,100,50.0,drying,1
-          30,90,-100.0,drying,1
-          33,96,-140.0,cooling,1
-          36,120,-40.0,cooling,1
-          39,140,240.0,preheating,2
-          42,160,440.0,preheating,2
-          45,160,400.0,preheating,2
-          48,120,200.0,preheating,2
-          51,100,-400.0,charging,2
+    input = Recording(spaced([200, 200, 150, 120, 100, 100, 105, 110, 115, 100, 90, 96, 120]))
+      .then(["36,60", "39,140", "42,160", "45,160", "48,120", "51,100"])
+    expect replay("{thresholds} --day --curve --rest 6s --smoothing 6s", input) == CommandResult {
+      stdout: """
+        time,temperature,rate_of_rise,phase,batch
+        0,200,,preheating,1
+        3,200,,preheating,1
+        6,150,,preheating,1
+        9,120,,charging,1
+        12,100,-800.0,charging,1
+        15,100,-500.0,charging,1
+        18,105,-200.0,charging,1
+        21,110,50.0,drying,1
+        24,115,100.0,drying,1
+        27,100,50.0,drying,1
+        30,90,-100.0,drying,1
+        33,96,-140.0,cooling,1
+        36,120,-40.0,cooling,1
+        39,140,240.0,preheating,2
+        42,160,440.0,preheating,2
+        45,160,400.0,preheating,2
+        48,120,200.0,preheating,2
+        51,100,-400.0,charging,2
 
-          """,
-        stderr: repeated_note(15, 36s),
-      }
+        """,
+      stderr: repeated_note(15, 36s),
+    }
   })
 }
 
 test "gaps, repeats and earlier times are judged across the start of a batch" with scenarios {
   with_tool(() => {
-    input = every_3s(short_roast) + "54,160\n114,-1\n120,195\n120,195\n119,195\n"
-    expect run_command("{thresholds} --day", input: input) == CommandResult {
+    input =
+      Recording(spaced(short_roast)).then(["54,160", "114,-1", "120,195", "120,195", "119,195"])
+    expect replay("{thresholds} --day", input) == CommandResult {
       exit_code: 1,
       stdout: "batch 1\n" + short_roast_events.join(""),
       stderr: repeated_note(21, 54s)
@@ -545,10 +547,10 @@ test "gaps, repeats and earlier times are judged across the start of a batch" wi
 }
 
 test "wherever a day ends, the note speaks of its last batch" with scenarios {
-  lines = two_batches().lines().map(line => "{line}\n")
+  day = two_batches()
   with_tool(() => {
-    for end in 1..=lines.size {
-      replayed = run_command("{thresholds} --day", input: lines[..end].join(""))
+    for end in 0..=day.rows.size {
+      replayed = replay("{thresholds} --day", day.cut_to(end))
       turns = replayed.stdout.count("turning point")
       expect replayed.stderr
         == if turns == 0 {
@@ -574,7 +576,7 @@ const short_roast_row: Text = "1,0:03,200.0,0:13,99.0,0:27,0:09,0:09,0:45,205.0,
 
 test "--summary prints a row for each batch of a day" with scenarios {
   with_tool(() => {
-    expect run_command("{thresholds} --day --summary", input: two_batches()) == CommandResult {
+    expect replay("{thresholds} --day --summary", two_batches()) == CommandResult {
       stdout: log_sheet([
         short_roast_row,
         "2,1:57,195.0,0:13,102.0,0:27,0:12,0:09,0:48,207.0,56.3,25.0,18.7",
@@ -585,12 +587,14 @@ test "--summary prints a row for each batch of a day" with scenarios {
 
 test "an early dump ends its phase, and a batch with no dump has no row" with scenarios {
   with_tool(() => {
-    input = every_3s(
-      [190, 191, 150, 110, 100, 101, 104, 112, 140, 155, 165, 170, 171, 150, 130, 150]
-        + [185, 185, 140, 105, 96, 96, 99, 105, 120, 131, 132, 110, 100, 160]
-        + short_roast[..13]
+    input = Recording(
+      spaced(
+        [190, 191, 150, 110, 100, 101, 104, 112, 140, 155, 165, 170, 171, 150, 130, 150]
+          + [185, 185, 140, 105, 96, 96, 99, 105, 120, 131, 132, 110, 100, 160]
+          + short_roast[..13]
+      )
     )
-    expect run_command("{thresholds} --day --summary --rest 6s", input: input) == CommandResult {
+    expect replay("{thresholds} --day --summary --rest 6s", input) == CommandResult {
       stdout: log_sheet([
         "1,0:03,190.0,0:10,101.0,0:24,0:09,0:00,0:33,170.0,72.7,27.3,0.0",
         "2,0:51,185.0,0:10,96.0,0:27,0:00,0:00,0:27,131.0,100.0,0.0,0.0",
@@ -602,17 +606,17 @@ test "an early dump ends its phase, and a batch with no dump has no row" with sc
 
 test "--from and --is-charged speak only of batch 1" with scenarios {
   with_tool(() => {
-    input = every_3s([210, 209]) + rows(
-      spaced(
-        100.5s,
-        3.25s,
+    input = Recording(
+      spaced([210, 209]) + spaced(
         short_roast[3..]
           + [170, 180, 186, 190, 195, 196, 160, 130, 105, 101, 102, 106, 112]
           + [135, 152, 158, 170, 185, 198, 202, 207, 208, 185, 165],
+        start: 100.5s,
+        step: 3.25s,
       )
     )
     command = "{thresholds} --day --summary --rest 5s --from 100 --is-charged"
-    expect run_command(command, input: input) == CommandResult {
+    expect replay(command, input) == CommandResult {
       stdout: log_sheet([
         "1,1:40,,0:08,99.0,0:22,0:10,0:10,0:42,205.0,52.4,23.8,23.8",
         "2,2:48,195.0,0:14,102.0,0:29,0:13,0:10,0:52,207.0,55.8,25.0,19.2",
@@ -623,9 +627,13 @@ test "--from and --is-charged speak only of batch 1" with scenarios {
 
 test "without --day, only the first batch has a row" with scenarios {
   with_tool(() => {
-    first = [200, 200, 140, 100, 100, 104, 152, 160, 170, 180, 190, 197, 200, 202, 204, 205, 206]
-    input = recorded(spaced(-66s, 3s, first + [180, 160] + List.filled(22, 170) + short_roast))
-    expect run_command("{thresholds} --summary", input: input) == CommandResult {
+    first: List<Degrees> = [
+      200, 200, 140, 100, 100, 104, 152, 160, 170, 180, 190, 197, 200, 202, 204, 205, 206,
+    ]
+    input = Recording(
+      spaced(first + [180, 160] + List.filled(22, Degrees(170)) + short_roast, start: -66s)
+    )
+    expect replay("{thresholds} --summary", input) == CommandResult {
       stdout: log_sheet(["1,-1:03,200.0,0:07,100.0,0:15,0:15,0:15,0:45,205.0,33.3,33.4,33.3"]),
     }
   })
@@ -633,8 +641,8 @@ test "without --day, only the first batch has a row" with scenarios {
 
 test "a batch with no length has empty shares" with scenarios {
   with_tool(() => {
-    input = recorded(spaced(0s, 10ms, short_roast))
-    expect run_command("{thresholds} --summary --hold 10ms", input: input).stdout
+    input = Recording(spaced(short_roast, step: 10ms))
+    expect replay("{thresholds} --summary --hold 10ms", input).stdout
       == log_sheet(["1,0:00,200.0,0:00,99.0,0:00,0:00,0:00,0:00,205.0,,,"])
   })
 }
@@ -643,7 +651,7 @@ test "the header and a row are printed as soon as the dump is announced, and no 
     with scenarios {
   with_tool(() => {
     process = start_command("{thresholds} --day --summary")
-    process.type_text(every_3s(short_roast[..18]))
+    process.type_text(Recording(spaced(short_roast[..18])).text())
     expect not becomes_true(1s, () => process.stdout() != "")
 
     process.type_text("54,160\n")
@@ -655,7 +663,7 @@ test "the header and a row are printed as soon as the dump is announced, and no 
 
 test "--summary can't be given with --curve" with scenarios {
   with_tool(() => {
-    expect run_command("{thresholds} --summary --curve", input: every_3s(short_roast))
+    expect replay("{thresholds} --summary --curve", Recording(spaced(short_roast)))
       == CommandResult {
         exit_code: 2,
         stderr: "roast: --curve and --summary can't be given together (see --help)\n",
@@ -667,8 +675,8 @@ const sample_day: [u8] = embed "../samples/day.csv"
 
 test "the sample day gives what README.md shows" with scenarios {
   with_tool(() => {
-    input = sample_day.utf8_lossy()
-    expect run_command("{thresholds} --day", input: input).stdout.lines()[..7] == [
+    input = Recording.of_sample(sample_day)
+    expect replay("{thresholds} --day", input).stdout.lines()[..7] == [
       "batch 1",
       "  2:25  turning point     98.8°  announced at 3:00",
       "  5:50  end of drying    151.2°  announced at 6:00",
@@ -677,7 +685,7 @@ test "the sample day gives what README.md shows" with scenarios {
       "batch 2",
       " 16:45  turning point     96.8°  announced at 17:20",
     ]
-    expect run_command("{thresholds} --day --summary", input: input) == CommandResult {
+    expect replay("{thresholds} --day --summary", input) == CommandResult {
       stdout: log_sheet([
         "1,1:00,199.2,1:25,98.8,4:50,4:10,2:00,11:00,208.3,43.9,37.9,18.2",
         "2,15:20,199.3,1:25,96.8,5:10,4:30,1:50,11:30,207.6,44.9,39.2,15.9",
@@ -692,23 +700,20 @@ test "the sample day gives what README.md shows" with scenarios {
 const by_ear: Text = "{thresholds} --first-crack FC"
 
 // The threshold for browning is passed at 45 s, and confirmed at 48 s.
-const cracking_roast: List<F64> = [
+const cracking_roast: List<Degrees> = [
   200, 200, 150, 120, 100, 98, 99, 104, 110, 130, 151, 160, 175, 188.4, 193, 197, 200, 205, 206,
   180, 160,
 ]
 
-// Writes the rows of that roast from `start` on. `words` has the event cells, by their rows' times.
-fn logged_rows(words: [(Int, Str)], start: Int) -> Text {
-  List
-    .filled_by(cracking_roast.size, i => {
-      time = start + 3 * i
-      word = words.first_where(entry => entry.0 == time).map(entry => entry.1) else ""
-      "{time},{cracking_roast[i]},{word}\n"
-    })
-    .join("")
-}
+// That roast as a logger writes it. `words` has the event cells, by their rows' times.
+fn logged(words: [(Int, Str)]) -> Recording { Recording(spaced(cracking_roast)).with_events(words) }
 
-fn logged(words: [(Int, Str)]) -> Text { "time,temperature,event\n{logged_rows(words, 0)}" }
+// That roast over and over, every 66 s.
+fn cracking_day(batch_count: Int) -> Recording {
+  Recording(
+    List.filled_by(batch_count, i => i * 66s).flat_map(start => spaced(cracking_roast, start))
+  )
+}
 
 fn events_around(browning_end: Str) -> Text {
   short_roast_events[..2].join("")
@@ -726,15 +731,15 @@ test "browning ends at the row that has just the word, and only with --first-cra
       (39, each(" FC ", "\" FC\"")),
       (54, "Drop"),
     ])
-    expect run_command(by_ear, input: input) == CommandResult { stdout: heard_events }
-    expect run_command(thresholds, input: input) == CommandResult { stdout: guessed_events }
+    expect replay(by_ear, input) == CommandResult { stdout: heard_events }
+    expect replay(thresholds, input) == CommandResult { stdout: guessed_events }
   })
 }
 
 test "each batch of a day has its own mark, or else the threshold" with scenarios {
   with_tool(() => {
-    input = logged([(39, "FC")]) + logged_rows([], 66) + logged_rows([(174, "FC")], 132)
-    expect run_command("{by_ear} --day --summary --rest 6s", input: input) == CommandResult {
+    input = cracking_day(3).with_events([(39, "FC"), (174, "FC")])
+    expect replay("{by_ear} --day --summary --rest 6s", input) == CommandResult {
       stdout: log_sheet([
         "1,0:03,200.0,0:13,99.0,0:27,0:09,0:15,0:51,205.0,52.9,17.7,29.4",
         "2,1:09,200.0,0:13,99.0,0:27,0:15,0:09,0:51,205.0,52.9,29.5,17.6",
@@ -748,7 +753,7 @@ test "each batch of a day has its own mark, or else the threshold" with scenario
 test "a mark may have a space in it, and the threshold needn't be reached" with scenarios {
   with_tool(() => {
     command = "--dry-end 150 --browning-end 220 --first-crack 'first crack' --summary"
-    expect run_command(command, input: logged([(48, "first crack")])) == CommandResult {
+    expect replay(command, logged([(48, "first crack")])) == CommandResult {
       stdout: log_sheet(["1,0:03,200.0,0:13,99.0,0:27,0:18,0:06,0:51,205.0,52.9,35.3,11.8"]),
     }
   })
@@ -756,9 +761,10 @@ test "a mark may have a space in it, and the threshold needn't be reached" with 
 
 test "a mark just after a gap is announced at once" with scenarios {
   with_tool(() => {
-    input = logged([]).lines()[..14].join("\n")
-      + "\n56,190,FC\n59,193,\n62,197,\n65,200,\n68,201,\n71,180,\n74,160,\n"
-    expect run_command(by_ear, input: input) == CommandResult {
+    input = Recording(
+      spaced(cracking_roast[..13]) + spaced([190, 193, 197, 200, 201, 180, 160], start: 56s)
+    ).with_events([(56, "FC")])
+    expect replay(by_ear, input) == CommandResult {
       stdout: short_roast_events[..2].join("")
         + "  0:56  end of browning  190.0°  announced at 0:56\n"
         + "  1:08  dump             200.0°  announced at 1:14\n",
@@ -769,27 +775,26 @@ test "a mark just after a gap is announced at once" with scenarios {
 
 test "the marked row is the first developing one in the curve" with scenarios {
   with_tool(() => {
-    input = "time,temperature,event\n0,100,\n3,100,\n6,104,\n9,110,\n12,151,\n15,160,\n18,175,\n"
-      + "21,188,FC\n24,193,\n27,194,\n30,170,\n33,150,\n"
-    expect run_command("{by_ear} --is-charged --curve --smoothing 60s", input: input)
-      == CommandResult {
-        stdout: """
-          time,temperature,rate_of_rise,phase
-          0,100,,charging
-          3,100,,charging
-          6,104,,charging
-          9,110,,drying
-          12,151,,drying
-          15,160,,browning
-          18,175,,browning
-          21,188,,developing
-          24,193,,developing
-          27,194,,developing
-          30,170,,developing
-          33,150,,cooling
+    input = Recording(spaced([100, 100, 104, 110, 151, 160, 175, 188, 193, 194, 170, 150]))
+      .with_events([(21, "FC")])
+    expect replay("{by_ear} --is-charged --curve --smoothing 60s", input) == CommandResult {
+      stdout: """
+        time,temperature,rate_of_rise,phase
+        0,100,,charging
+        3,100,,charging
+        6,104,,charging
+        9,110,,drying
+        12,151,,drying
+        15,160,,browning
+        18,175,,browning
+        21,188,,developing
+        24,193,,developing
+        27,194,,developing
+        30,170,,developing
+        33,150,,cooling
 
-          """,
-      }
+        """,
+    }
   })
 }
 
@@ -801,13 +806,12 @@ test "a mark that's too early or too late gets a note, and changes nothing" with
   with_tool(() => {
     early = unused_note(12, "drying hasn't ended")
     late = unused_note(19, "browning has already ended (at --browning-end, or an earlier mark)")
-    expect run_command(by_ear, input: logged([(30, "FC"), (51, "FC"), (60, "FC")]))
-      == CommandResult {
-        stdout: guessed_events,
-        stderr: early + no_crack_note() + late + unused_note(22, "the beans have been dumped"),
-      }
+    expect replay(by_ear, logged([(30, "FC"), (51, "FC"), (60, "FC")])) == CommandResult {
+      stdout: guessed_events,
+      stderr: early + no_crack_note() + late + unused_note(22, "the beans have been dumped"),
+    }
 
-    expect run_command(by_ear, input: logged([(30, "FC"), (39, "FC"), (51, "FC")]))
+    expect replay(by_ear, logged([(30, "FC"), (39, "FC"), (51, "FC")]))
       == CommandResult { stdout: heard_events, stderr: early + late }
   })
 }
@@ -818,23 +822,22 @@ test "a mark is used on the row that confirms either threshold" with scenarios {
       (33, "  0:33  end of browning  160.0°  announced at 0:33"),
       (48, "  0:48  end of browning  200.0°  announced at 0:48"),
     )
-    expect run_command(by_ear, input: logged([(time, "FC")]))
-      == CommandResult { stdout: events_around(line) }
+    expect replay(by_ear, logged([(time, "FC")])) == CommandResult { stdout: events_around(line) }
   })
 }
 
 test "with no mark, --first-crack adds only the note that there was none" (seed: u64)
     with scenarios {
   var rng = random.new(seed)
-  input = "time,temperature,event\n" + rows(noisy_roast(edit rng)).replace("\n", ",fc\n")
+  input = Recording(noisy_roast(edit rng)).with_events(otherwise: "fc")
   output = rng.choice(["", "--curve", "--summary"]) else panic("there are three")
   with_tool(() => {
-    var replayed = run_command("{by_ear} {output}", input: input)
+    var replayed = replay("{by_ear} {output}", input)
     for cause in ["--browning-end", "the dump"] {
       replayed.stderr = replayed.stderr.replace(no_crack_note(1, cause), "")
     }
 
-    expect replayed == run_command("{thresholds} {output}", input: input)
+    expect replayed == replay("{thresholds} {output}", input)
   })
 }
 
@@ -866,7 +869,7 @@ const marked_sample: [u8] = embed "../samples/marked.csv"
 test "the marked sample gives what README.md shows" with scenarios {
   with_tool(() => {
     command = "--dry-end 150 --browning-end 205 --first-crack FC"
-    expect run_command(command, input: marked_sample.utf8_lossy()) == CommandResult {
+    expect replay(command, Recording.of_sample(marked_sample)) == CommandResult {
       stdout: [
         "  2:25  turning point     98.8°  announced at 3:00\n",
         "  5:50  end of drying    151.2°  announced at 6:00\n",
@@ -879,18 +882,13 @@ test "the marked sample gives what README.md shows" with scenarios {
 
 // ## A mark on a row that isn't used
 
-// Adds rows to a recording, just before the one with this time.
-fn with_rows_before(recording: Str, time: Int, extra: Str) -> Text {
-  recording.replace("\n{time},", "\n{extra}\n{time},")
-}
-
 fn left_out_note(line_number: Int) -> Text { unused_note(line_number, "its reading is left out") }
 
 test "a press on a row of its own gives the sample's development ratio" with scenarios {
   with_tool(() => {
     command = "--dry-end 150 --browning-end 205 --first-crack FC --summary"
-    input = marked_sample.utf8_lossy().replace("570,192.1,FC", "570,192.1,\n571,,FC")
-    expect run_command(command, input: input) == CommandResult {
+    input = Recording.of_sample(marked_sample).with_row_replaced(570, ["570,192.1,", "571,,FC"])
+    expect replay(command, input) == CommandResult {
       stdout: log_sheet(["1,1:00,199.2,1:25,98.8,4:50,3:50,2:20,11:00,208.3,43.9,34.9,21.2"]),
     }
   })
@@ -898,23 +896,23 @@ test "a press on a row of its own gives the sample's development ratio" with sce
 
 test "a skipped row's mark passes, once, to the next reading that's used" with scenarios {
   with_tool(() => {
-    (extra, stderr) = each(
-      ("36,175,FC", repeated_note(15, 36s)),
-      ("37,,FC", ""),
-      ("soon,,FC", ""),
-      ("36,,FC\n\n38,,FC\n38,,", ""),
-      ("37,,FC\n38,0,", unbelievable_note(16, "0")),
-      ("37,0,FC\n38,,FC", unbelievable_note(15, "0") + left_out_note(15)),
+    (extra, stderr): (List<Text>, Text) = each(
+      (["36,175,FC"], repeated_note(15, 36s)),
+      (["37,,FC"], ""),
+      (["soon,,FC"], ""),
+      (["36,,FC", "", "38,,FC", "38,,"], ""),
+      (["37,,FC", "38,0,"], unbelievable_note(16, "0")),
+      (["37,0,FC", "38,,FC"], unbelievable_note(15, "0") + left_out_note(15)),
     )
-    expect run_command(by_ear, input: with_rows_before(logged([]), 39, extra))
+    expect replay(by_ear, logged([]).with_rows_before(39, extra))
       == CommandResult { stdout: heard_events, stderr }
   })
 }
 
 test "development is counted from the reading that a mark passes to" with scenarios {
   with_tool(() => {
-    input = with_rows_before(logged([]), 42, "39,189,FC")
-    expect run_command("{by_ear} --summary", input: input) == CommandResult {
+    input = logged([]).with_rows_before(42, ["39,189,FC"])
+    expect replay("{by_ear} --summary", input) == CommandResult {
       stdout: log_sheet(["1,0:03,200.0,0:13,99.0,0:27,0:12,0:12,0:51,205.0,52.9,23.6,23.5"]),
       stderr: repeated_note(16, 39s),
     }
@@ -925,9 +923,9 @@ test "development is counted from the reading that a mark passes to" with scenar
 test "a row that repeats the time of a marked reading passes nothing on" with scenarios {
   with_tool(() => {
     early = unused_note(13, "drying hasn't ended")
-    marked = each("29,,\n30,151,FC", "29,,FC\n30,151,")
+    (empty, reading) = each(("29,,", "30,151,FC"), ("29,,FC", "30,151,"))
     (again, note) = each(("30,151,FC", repeated_note(14, 30s)), ("30.0,,FC", ""))
-    expect run_command(by_ear, input: logged([]).replace("30,151,", "{marked}\n{again}"))
+    expect replay(by_ear, logged([]).with_row_replaced(30, [empty, reading, again]))
       == CommandResult { stdout: guessed_events, stderr: early + note + no_crack_note() }
   })
 }
@@ -936,8 +934,8 @@ test "an unbelievable reading takes its mark with it, and each such mark gets a 
     with scenarios {
   with_tool(() => {
     wild = each("-1", "NaN")
-    input = with_rows_before(logged([]), 39, "37,{wild},\n38,{wild},FC\n36,{wild},FC")
-    expect run_command(by_ear, input: input) == CommandResult {
+    input = logged([]).with_rows_before(39, ["37,{wild},", "38,{wild},FC", "36,{wild},FC"])
+    expect replay(by_ear, input) == CommandResult {
       stdout: guessed_events,
       stderr: unbelievable_note(15, wild) + left_out_note(16) + left_out_note(17) + no_crack_note(),
     }
@@ -948,8 +946,8 @@ test "a mark before the replay has begun, or with no reading left, is dropped in
     with scenarios {
   with_tool(() => {
     before = each("-3,200,FC", "-3,,FC", "1,,FC", "1,-1,FC", "1,NaN,FC")
-    input = with_rows_before(logged([]), 0, before) + "61,,FC\n"
-    expect run_command("{by_ear} --from 0", input: input)
+    input = logged([]).with_rows_before(0, [before]).then(["61,,FC"])
+    expect replay("{by_ear} --from 0", input)
       == CommandResult { stdout: guessed_events, stderr: no_crack_note() }
   })
 }
@@ -963,11 +961,11 @@ data LogRow { time: Text, temperature: Text, fate: Fate, is_marked: Bool = false
 
 const short_day: Text = "{by_ear} --day --rest 6s --from 0"
 
-fn log_text(log: [LogRow]) -> Text {
-  "time,temperature,event\n"
-    + log
-      .map(row => "{row.time},{row.temperature},{if row.is_marked { "FC" } else { "" }}\n")
-      .join("")
+fn recording_of(log: [LogRow]) -> Recording {
+  Recording {
+    header: "time,temperature,event",
+    rows: log.map(row => "{row.time},{row.temperature},{if row.is_marked { "FC" } else { "" }}"),
+  }
 }
 
 fn one_of<T: Copy>(edit rng: random.Rng, items: [T]) -> T { items[rng.below(items.size)] }
@@ -1015,7 +1013,7 @@ test "a log is replayed as if each mark were written on the reading that it reac
   tidy = List.filled_by(log.size, i => LogRow { ..log[i], is_marked: counts_as_marked(log, i) })
   command = "{short_day} {one_of(edit rng, ["", "--curve", "--summary"])}"
   with_tool(() => {
-    var replayed = run_command(command, input: log_text(log))
+    var replayed = replay(command, recording_of(log))
     for i, row in log {
       note = left_out_note(i + 2)
       expect replayed.stderr.count(note)
@@ -1024,7 +1022,7 @@ test "a log is replayed as if each mark were written on the reading that it reac
     }
 
     expect replayed.exit_code == 0
-    expect replayed == run_command(command, input: log_text(tidy))
+    expect replayed == replay(command, recording_of(tidy))
   })
 }
 
@@ -1033,9 +1031,9 @@ test "sending any rows again, marked or not, changes no event" (seed: u64) with 
   log = messy_log(edit rng)
   stuttered = log.flat_map(row => List.filled(rng.between(1, 3), row))
   with_tool(() => {
-    again = run_command(short_day, input: log_text(stuttered))
+    again = replay(short_day, recording_of(stuttered))
     expect again.exit_code == 0
-    expect again.stdout == run_command(short_day, input: log_text(log)).stdout
+    expect again.stdout == replay(short_day, recording_of(log)).stdout
   })
 }
 
@@ -1049,7 +1047,8 @@ test "a forgotten press gets a note, and so does a word that matches nothing" wi
   with_tool(() => {
     (word, cell) = each(("FC", ""), ("fc", "FC"))
     command = "--dry-end 150 --browning-end 205 --first-crack {word} --summary"
-    expect run_command(command, input: marked_sample.utf8_lossy().replace("FC", cell))
+    expect replay(command, Recording.of_sample(marked_sample)
+        .with_row_replaced(570, ["570,192.1,{cell}"]))
       == CommandResult {
         stdout: log_sheet(["1,1:00,199.2,1:25,98.8,4:50,5:30,0:40,11:00,208.3,43.9,50.0,6.1"]),
         stderr: no_crack_note(),
@@ -1060,14 +1059,13 @@ test "a forgotten press gets a note, and so does a word that matches nothing" wi
 test "a batch that's dumped while it's browning had no first crack" with scenarios {
   with_tool(() => {
     command = "--dry-end 150 --browning-end 220 --first-crack FC --day --summary --rest 6s"
-    expect run_command(command, input: logged([(39, "FC")]) + logged_rows([], 66))
-      == CommandResult {
-        stdout: log_sheet([
-          "1,0:03,200.0,0:13,99.0,0:27,0:09,0:15,0:51,205.0,52.9,17.7,29.4",
-          "2,1:09,200.0,0:13,99.0,0:27,0:24,0:00,0:51,205.0,52.9,47.1,0.0",
-        ]),
-        stderr: no_crack_note(2, "the dump"),
-      }
+    expect replay(command, cracking_day(2).with_events([(39, "FC")])) == CommandResult {
+      stdout: log_sheet([
+        "1,0:03,200.0,0:13,99.0,0:27,0:09,0:15,0:51,205.0,52.9,17.7,29.4",
+        "2,1:09,200.0,0:13,99.0,0:27,0:24,0:00,0:51,205.0,52.9,47.1,0.0",
+      ]),
+      stderr: no_crack_note(2, "the dump"),
+    }
   })
 }
 
@@ -1080,7 +1078,7 @@ test "wherever a day stops, each batch has left browning at a mark or else got i
     with scenarios {
   var rng = random.new(seed)
   log = messy_log(edit rng, max_share_marked: 0.15)
-  input = log_text(log[..rng.between(0, log.size)])
+  input = recording_of(log[..rng.between(0, log.size)])
 
   // With the higher thresholds, batches are dumped while they're browning, or still drying.
   levels = one_of(edit rng, [
@@ -1092,7 +1090,7 @@ test "wherever a day stops, each batch has left browning at a mark or else got i
   output = one_of(edit rng, ["", "--curve", "--summary"])
   with_tool(() => {
     var expected = ""
-    for batch, events in run_command(command, input: input).stdout.split_text("batch ").list() {
+    for batch, events in replay(command, input).stdout.split_text("batch ").list() {
       [_, _, drying, next, ..] = events.lines() else continue
       if not drying.contains("end of drying") { continue }
 
@@ -1104,7 +1102,7 @@ test "wherever a day stops, each batch has left browning at a mark or else got i
       )
     }
 
-    expect notes_with("no first crack", run_command("{command} {output}", input: input)) == expected
+    expect notes_with("no first crack", replay("{command} {output}", input)) == expected
   })
 }
 
@@ -1116,7 +1114,7 @@ fn empty_drum_note(batch: Int) -> Text {
 
 test "the sample day gets a note when too long a rest puts it out of step" with scenarios {
   with_tool(() => {
-    expect run_command("{thresholds} --day --summary --rest 4m", input: sample_day.utf8_lossy())
+    expect replay("{thresholds} --day --summary --rest 4m", Recording.of_sample(sample_day))
       == CommandResult {
         stdout: log_sheet([
           "1,1:00,199.2,1:25,98.8,4:50,4:10,2:00,11:00,208.3,43.9,37.9,18.2",
@@ -1129,9 +1127,11 @@ test "the sample day gets a note when too long a rest puts it out of step" with 
 
 test "a turning point at exactly --dry-end may be the empty drum" with scenarios {
   with_tool(() => {
-    drum = [206, 205, 175, 160, 150, 150, 156, 170, 185, 197, 200, 200, 200, 150, 120]
-    input = logged([]) + rows(spaced(66s, 3s, drum)).replace("\n", ",\n")
-    expect run_command("{thresholds} --day --summary --rest 6s", input: input) == CommandResult {
+    drum: List<Degrees> = [
+      206, 205, 175, 160, 150, 150, 156, 170, 185, 197, 200, 200, 200, 150, 120,
+    ]
+    input = Recording(spaced(cracking_roast) + spaced(drum, start: 66s)).with_events()
+    expect replay("{thresholds} --day --summary --rest 6s", input) == CommandResult {
       stdout: log_sheet([
         "1,0:03,200.0,0:13,99.0,0:27,0:15,0:09,0:51,205.0,52.9,29.5,17.6",
         "2,1:09,205.0,0:10,150.0,0:18,0:06,0:09,0:33,200.0,54.5,18.2,27.3",
@@ -1146,23 +1146,20 @@ test "just the turns at or above --dry-end get that note, as they're announced" 
   is_day: Bool,
 ) with scenarios {
   var rng = random.new(seed)
-  bottoms = List.filled_by(3, _ => one_of(edit rng, ["99", "149.999", "150", "150.001", "175"]))
-  cells = bottoms
-    .map(low => "230 230 {low} {low} 180 185 200 210 210 170 170 200")
-    .join(" ")
-    .words()
-    .list()
-  lines = List.filled_by(rng.between(0, cells.size), i => "{3 * i},{cells[i]}\n")
-  input = "time,temperature\n" + lines.join("")
+  lows: List<Degrees> = [99, 149.999, 150, 150.001, 175]
+  bottoms = List.filled_by(3, _ => one_of(edit rng, lows))
+  temperatures =
+    bottoms.flat_map(low => [230, 230, low, low, 180, 185, 200, 210, 210, 170, 170, 200])
+  input = Recording(spaced(temperatures)).cut_to(rng.between(0, temperatures.size))
   command = "{thresholds} --rest 6s {if is_day { "--day" } else { "" }}"
   output = one_of(edit rng, ["", "--curve", "--summary"])
   with_tool(() => {
     var expected = ""
-    for i in 0..run_command(command, input: input).stdout.count("turning point") {
-      if bottoms[i] is not "99" | "149.999" { expected += empty_drum_note(i + 1) }
+    for i in 0..replay(command, input).stdout.count("turning point") {
+      if bottoms[i] >= 150 { expected += empty_drum_note(i + 1) }
     }
 
-    expect notes_with("empty drum", run_command("{command} {output}", input: input)) == expected
+    expect notes_with("empty drum", replay("{command} {output}", input)) == expected
   })
 }
 
@@ -1174,17 +1171,16 @@ const late_charge_note: Text = "roast: batch 1: the charge may be late, and its 
 test "a replay that starts at the charge gets a note, and its advice helps" with scenarios {
   with_tool(() => {
     command = "{thresholds} --summary --from 60"
-    expect run_command(command, input: marked_sample.utf8_lossy()) == CommandResult {
+    expect replay(command, Recording.of_sample(marked_sample)) == CommandResult {
       stdout: log_sheet(["1,1:10,165.8,1:15,98.8,4:40,4:10,2:00,10:50,208.3,43.1,38.4,18.5"]),
       stderr: late_charge_note,
     }
 
-    expect run_command("{command} --is-charged", input: marked_sample.utf8_lossy())
-      == CommandResult {
-        stdout: log_sheet(["1,1:00,,1:25,98.8,4:50,4:10,2:00,11:00,208.3,43.9,37.9,18.2"]),
-      }
+    expect replay("{command} --is-charged", Recording.of_sample(marked_sample)) == CommandResult {
+      stdout: log_sheet(["1,1:00,,1:25,98.8,4:50,4:10,2:00,11:00,208.3,43.9,37.9,18.2"]),
+    }
 
-    expect run_command("{thresholds} --summary --from 3", input: logged([])) == CommandResult {
+    expect replay("{thresholds} --summary --from 3", logged([])) == CommandResult {
       stdout: log_sheet(["1,0:06,150.0,0:10,99.0,0:24,0:15,0:09,0:48,205.0,50.0,31.3,18.7"]),
       stderr: late_charge_note,
     }
@@ -1197,39 +1193,37 @@ test "just batch 1's row gets that note, if its charge is soon after a hotter fi
   var rng = random.new(seed)
   max_gap = rng.between(10, 30) * 1s
   wait = max_gap + one_of(edit rng, [-6s, -1ms, 0s, 1ms, 20s])
-  excess = roast.Degrees.units(one_of(edit rng, [-30_000, 0, 4_999, 5_000, 5_001, 30_000]))
+  excess = Degrees.units(one_of(edit rng, [-30_000, 0, 4_999, 5_000, 5_001, 30_000]))
 
   // Both batches have a first reading that's `excess` above their charge, and `wait` before it.
   from = rng.between(-100, 100)
-  var readings = spaced((from - 1) * 1s, 1s, [rng.between(100, 300), 999])
+  var readings = spaced([Degrees(rng.between(100, 300)), 999], start: (from - 1) * 1s, step: 1s)
   for start in [(from + 1) * 1s, (from + 300) * 1s] {
     readings.push(Reading { time: start, temperature: 200 + excess })
-    readings += spaced(start + wait - 3s, 3s, short_roast)
+    readings += spaced(short_roast, start: start + wait - 3s)
   }
 
   command = "{thresholds} --day --from {from} --max-gap {max_gap}"
   with_tool(() => {
-    replayed = run_command("{command} --summary", input: recorded(readings))
+    replayed = replay("{command} --summary", Recording(readings))
     expect replayed.stdout.lines().size == 3
     expect notes_with("may be late", replayed)
       == if wait <= max_gap and excess >= 5 { late_charge_note } else { "" }
 
     // There's no note unless a row with a charge temperature is printed.
-    unfinished = run_command("{command} --summary", input: recorded(readings[..21]))
+    unfinished = replay("{command} --summary", Recording(readings[..21]))
     expect notes_with("may be late", unfinished) == ""
     for other in ["", "--curve", "--summary --is-charged"] {
-      expect notes_with("may be late", run_command("{command} {other}", input: recorded(readings)))
-        == ""
+      expect notes_with("may be late", replay("{command} {other}", Recording(readings))) == ""
     }
   })
 }
 
 test "a charge may be further below the first reading than a temperature can hold" with scenarios {
   with_tool(() => {
-    far = 9_000_000_000_000_000
+    far: Degrees = 9_000_000_000_000_000
     command = "{thresholds} --summary --min-temperature {-far} --max-temperature {far}"
-    replayed =
-      run_command(command, input: every_3s([far] + short_roast.map(degrees => degrees - far)))
+    replayed = replay(command, Recording(spaced([far] + short_roast.map(degrees => degrees - far))))
     expect replayed.exit_code == 0 and replayed.stderr == late_charge_note
   })
 }
@@ -1238,8 +1232,8 @@ test "a charge may be further below the first reading than a temperature can hol
 
 test "a number that's too large for a float is left out like any other" with scenarios {
   with_tool(() => {
-    input = with_rows_before(logged([]), 36, "34,1e400,\n35,-1e400,")
-    expect run_command(thresholds, input: with_rows_before(input, 39, "37,{"9".repeat(400)},"))
+    input = logged([]).with_rows_before(36, ["34,1e400,", "35,-1e400,"])
+    expect replay(thresholds, input.with_rows_before(39, ["37,{"9".repeat(400)},"]))
       == CommandResult {
         stdout: guessed_events,
         stderr: unbelievable_note(14, "Infinity") + unbelievable_note(17, "Infinity"),

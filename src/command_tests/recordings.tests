@@ -1,0 +1,63 @@
+// Builds the recordings that the command's tests replay.
+import server/scenarios { CommandResult, run_command }
+import ../roast/roast { Degrees, Reading }
+
+// Each row is a line of CSV that begins with its time.
+pub data Recording { header: Text = "time,temperature", rows: List<Text> = [] }
+
+pub fn Recording.new(readings: [Reading]) -> Recording {
+  Recording {
+    rows: readings.map(reading => "{reading.time.float_seconds()},{reading.temperature}"),
+  }
+}
+
+pub fn Recording.of_sample(sample: [u8]) -> Recording {
+  lines = sample.utf8_lossy().lines().map(line => "{line}")
+  Recording { header: lines[0], rows: copy lines[1..] }
+}
+
+// Adds the event column. `words` has its cells by their rows' times, and the others are
+// `otherwise`.
+pub fn Recording.with_events(self, words: [(Int, Str)] = [], otherwise: Str = "") -> Recording {
+  var rows = @rows.map(row => "{row},{otherwise}")
+  for (time, word) in words { rows[@row_at(time)] = "{@rows[@row_at(time)]},{word}" }
+  Recording { header: "{@header},event", rows }
+}
+
+pub fn Recording.with_rows_before(self, time: Int, extra: [Text]) -> Recording {
+  at = @row_at(time)
+  Recording { ..self, rows: @rows[..at] + extra + @rows[at..] }
+}
+
+pub fn Recording.with_row_replaced(self, time: Int, others: [Text]) -> Recording {
+  at = @row_at(time)
+  Recording { ..self, rows: @rows[..at] + others + @rows[at + 1..] }
+}
+
+pub fn Recording.then(self, extra: [Text]) -> Recording {
+  Recording { ..self, rows: @rows + extra }
+}
+
+pub fn Recording.cut_to(self, row_count: Int) -> Recording {
+  Recording { ..self, rows: copy @rows[..row_count] }
+}
+
+fn Recording.row_at(self, time: Int) -> Size {
+  @rows.find_where(row => row.starts_with("{time},")) else panic("no row has that time")
+}
+
+pub fn Recording.text(self) -> Text { "{@header}\n{as_lines(@rows)}" }
+
+pub fn as_lines(rows: [Text]) -> Text { rows.map(row => "{row}\n").join("") }
+
+// Runs the command with this recording as its standard input.
+pub fn replay(command: Str, recording: Recording) -> CommandResult {
+  run_command(command, input: recording.text())
+}
+
+pub fn spaced(temperatures: [Degrees], start: Duration = 0s, step: Duration = 3s) -> List<Reading> {
+  List.filled_by(temperatures.size, i => Reading {
+    time: start + i * step,
+    temperature: temperatures[i],
+  })
+}

@@ -1,7 +1,9 @@
 // These tests run the real main on a simulated machine.
 import random
 import server/scenarios { CommandResult, becomes_true, run_command, start_command }
-import ./command_tests/recordings { Recording, as_lines, replay, spaced }
+import ./command_tests/recordings {
+  Recording, as_lines, cracking_roast, replay, short_roast, spaced,
+}
 import ./roast/curves { curve, ordinary_roast, with_gap }
 import ./roast/roast { Degrees, Reading }
 
@@ -185,12 +187,7 @@ fn unbelievable_note(line_number: Int, temperature: Str) -> Text {
 
 test "a probe that reads -1 for a while isn't a dump" with scenarios {
   with_tool(() => {
-    input = Recording(
-      spaced(
-        [200, 200, 150, 120, 100, 98, 99, 104, 110, 130, 151, 160]
-          + [-1, -1, 180, 197, 200, 205, 206, 180, 160]
-      )
-    )
+    input = Recording(spaced(short_roast[..12] + [-1, -1] + short_roast[12..]))
     expect replay(thresholds, input) == CommandResult {
       stdout: [
         "  0:16  turning point     99.0°  announced at 0:24\n",
@@ -271,11 +268,6 @@ test "a temperature that's too large to hold is left out like any other" with sc
   })
 }
 
-// The beans go in at 3 s, and the dump is announced by the last reading, at 54 s.
-const short_roast: List<Degrees> = [
-  200, 200, 150, 120, 100, 98, 99, 104, 110, 130, 151, 160, 180, 197, 200, 205, 206, 180, 160,
-]
-
 const short_roast_events: List<Text> = [
   "  0:16  turning point     99.0°  announced at 0:24\n",
   "  0:30  end of drying    151.0°  announced at 0:33\n",
@@ -301,7 +293,7 @@ fn repeated_note(line_number: Int, time: Duration) -> Text {
 test "a repeated time is skipped, with one note, and an earlier time still stops the replay"
     with scenarios {
   with_tool(() => {
-    input = Recording(spaced([200, 200, 150, 120, 100, 98, 99, 104, 110, 130, 151])).then([
+    input = Recording(spaced(short_roast[..11])).then([
       "30,90", "33,160", "36,100", "36,100", "39,180", "42,197", "45,200", "44,201", "48,205",
     ])
     expect replay(thresholds, input) == CommandResult {
@@ -404,8 +396,8 @@ test "wherever a recording ends, the note says what's missing, unless a bad line
 // ## Saying when the roaster was ready
 
 // The door is opened at 6 s, and the beans go in at 30 s.
-const open_door: List<Degrees> = [200, 200, 170, 160, 160, 170, 185, 198, 200, 200, 200]
-  + [150, 120, 100, 98, 99, 104, 110, 130, 151, 160, 180, 197, 200, 205, 206, 180, 160]
+const open_door: List<Degrees> =
+  [200, 200, 170, 160, 160, 170, 185, 198, 200, 200, 200] + short_roast[2..]
 
 const open_door_events: List<Text> = [
   "  0:43  turning point     99.0°  announced at 0:51\n",
@@ -699,16 +691,10 @@ test "the sample day gives what README.md shows" with scenarios {
 
 const by_ear: Text = "{thresholds} --first-crack FC"
 
-// The threshold for browning is passed at 45 s, and confirmed at 48 s.
-const cracking_roast: List<Degrees> = [
-  200, 200, 150, 120, 100, 98, 99, 104, 110, 130, 151, 160, 175, 188.4, 193, 197, 200, 205, 206,
-  180, 160,
-]
-
-// That roast as a logger writes it. `words` has the event cells, by their rows' times.
+// The cracking roast as a logger writes it. `words` has the event cells, by their rows' times.
 fn logged(words: [(Int, Str)]) -> Recording { Recording(spaced(cracking_roast)).with_events(words) }
 
-// That roast over and over, every 66 s.
+// The cracking roast over and over, every 66 s.
 fn cracking_day(batch_count: Int) -> Recording {
   Recording(
     List.filled_by(batch_count, i => i * 66s).flat_map(start => spaced(cracking_roast, start))

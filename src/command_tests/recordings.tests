@@ -61,3 +61,17 @@ pub fn spaced(temperatures: [Degrees], start: Duration = 0s, step: Duration = 3s
     temperature: temperatures[i],
   })
 }
+
+// The beans go in at 3 s, and the end of drying is announced at 33 s. `browning` has the readings
+// from then until the one that passes 196. The last reading announces the dump.
+fn roast_browning_through(browning: [Degrees]) -> List<Degrees> {
+  [200, 200, 150, 120, 100, 98, 99, 104, 110, 130, 151, 160]
+    + browning
+    + [197, 200, 205, 206, 180, 160]
+}
+
+// It ends at 54 s.
+pub const short_roast = roast_browning_through([180])
+
+// It browns until 45 s, which leaves room for a mark, and ends at 60 s.
+pub const cracking_roast = roast_browning_through([175, 188.4, 193])

@@ -4,10 +4,9 @@ import server/scenarios { CommandResult, becomes_true, run_command, start_comman
 import ./command_tests/recordings {
   Recording, as_lines, cracking_roast, replay, short_roast, spaced,
 }
+import ./command_tests/tool { OutputMode, by_ear, thresholds, with_tool }
 import ./roast/curves { curve, ordinary_roast, with_gap }
 import ./roast/roast { Degrees, Reading }
-
-const thresholds = "--dry-end 150 --browning-end 196"
 
 const ordinary_events: List<Text> = [
   "  1:19  turning point     90.4°  announced at 1:31\n",
@@ -18,15 +17,6 @@ const ordinary_events: List<Text> = [
 
 const no_turn_note =
   "roast: found no turning point (if the replay starts during the beans' fall, see --is-charged)\n"
-
-fn with_tool(scene: fn()) {
-  scenarios.run(
-    main,
-    autostart: false,
-    files: [("roast.csv", Recording(ordinary_roast()).text())],
-    scene,
-  )
-}
 
 test "a roast is replayed from a file or from standard input" with scenarios {
   with_tool(() => {
@@ -343,12 +333,12 @@ fn noisy_roast(edit rng: random.Rng) -> List<Reading> {
   })
 }
 
-test "sending any rows again changes nothing that's printed" (seed: u64, shows_curve: Bool)
+test "sending any rows again changes nothing that's printed" (seed: u64, mode: OutputMode)
     with scenarios {
   var rng = random.new(seed)
   readings = noisy_roast(edit rng)
   stuttered = readings.flat_map(reading => List.filled(rng.between(1, 3), reading))
-  command = if shows_curve { "{thresholds} --curve" } else { "{thresholds}" }
+  command = "{thresholds} {mode.option}"
   with_tool(() => {
     once = replay(command, Recording(readings))
     again = replay(command, Recording(stuttered))
@@ -422,7 +412,7 @@ test "--is-charged speaks of the first reading after --from" with scenarios {
 
 test "whatever comes before the start, the replay is that of the rest alone" (
   seed: u64,
-  shows_curve: Bool,
+  mode: OutputMode,
 ) with scenarios {
   var rng = random.new(seed)
   rest = copy ordinary_roast(4s)[rng.below(30)..]
@@ -433,7 +423,7 @@ test "whatever comes before the start, the replay is that of the rest alone" (
     Reading { time: from + rng.between(-40, 40) * 500ms, temperature: -1 }
   })
 
-  command = if shows_curve { "{thresholds} --curve" } else { "{thresholds}" }
+  command = "{thresholds} {mode.option}"
   with_tool(() => {
     expect replay("{command} --from {from.float_seconds()}", Recording(before + rest))
       == replay(command, Recording(rest))
@@ -689,8 +679,6 @@ test "the sample day gives what README.md shows" with scenarios {
 
 // ## A marked first crack
 
-const by_ear: Text = "{thresholds} --first-crack FC"
-
 // The cracking roast as a logger writes it. `words` has the event cells, by their rows' times.
 fn logged(words: [(Int, Str)]) -> Recording { Recording(spaced(cracking_roast)).with_events(words) }
 
@@ -812,18 +800,19 @@ test "a mark is used on the row that confirms either threshold" with scenarios {
   })
 }
 
-test "with no mark, --first-crack adds only the note that there was none" (seed: u64)
-    with scenarios {
+test "with no mark, --first-crack adds only the note that there was none" (
+  seed: u64,
+  mode: OutputMode,
+) with scenarios {
   var rng = random.new(seed)
   input = Recording(noisy_roast(edit rng)).with_events(otherwise: "fc")
-  output = rng.choice(["", "--curve", "--summary"]) else panic("there are three")
   with_tool(() => {
-    var replayed = replay("{by_ear} {output}", input)
+    var replayed = replay("{by_ear} {mode.option}", input)
     for cause in ["--browning-end", "the dump"] {
       replayed.stderr = replayed.stderr.replace(no_crack_note(1, cause), "")
     }
 
-    expect replayed == replay("{thresholds} {output}", input)
+    expect replayed == replay("{thresholds} {mode.option}", input)
   })
 }
 
@@ -992,12 +981,14 @@ fn counts_as_marked(log: [LogRow], index: Int) -> Bool {
     or not passing.is_empty() and not counts_as_marked(log, previous)
 }
 
-test "a log is replayed as if each mark were written on the reading that it reaches" (seed: u64)
-    with scenarios {
+test "a log is replayed as if each mark were written on the reading that it reaches" (
+  seed: u64,
+  mode: OutputMode,
+) with scenarios {
   var rng = random.new(seed)
   log = messy_log(edit rng)
   tidy = List.filled_by(log.size, i => LogRow { ..log[i], is_marked: counts_as_marked(log, i) })
-  command = "{short_day} {one_of(edit rng, ["", "--curve", "--summary"])}"
+  command = "{short_day} {mode.option}"
   with_tool(() => {
     var replayed = replay(command, recording_of(log))
     for i, row in log {
@@ -1060,8 +1051,10 @@ fn notes_with(words: Str, replayed: CommandResult) -> Text {
   replayed.stderr.lines().filter(line => line.contains(words)).map(line => "{line}\n").join("")
 }
 
-test "wherever a day stops, each batch has left browning at a mark or else got its note" (seed: u64)
-    with scenarios {
+test "wherever a day stops, each batch has left browning at a mark or else got its note" (
+  seed: u64,
+  mode: OutputMode,
+) with scenarios {
   var rng = random.new(seed)
   log = messy_log(edit rng, max_share_marked: 0.15)
   input = recording_of(log[..rng.between(0, log.size)])
@@ -1073,7 +1066,6 @@ test "wherever a day stops, each batch has left browning at a mark or else got i
     "--dry-end 215 --browning-end 220",
   ])
   command = short_day.replace(thresholds, levels)
-  output = one_of(edit rng, ["", "--curve", "--summary"])
   with_tool(() => {
     var expected = ""
     for batch, events in replay(command, input).stdout.split_text("batch ").list() {
@@ -1088,7 +1080,7 @@ test "wherever a day stops, each batch has left browning at a mark or else got i
       )
     }
 
-    expect notes_with("no first crack", replay("{command} {output}", input)) == expected
+    expect notes_with("no first crack", replay("{command} {mode.option}", input)) == expected
   })
 }
 
@@ -1130,6 +1122,7 @@ test "a turning point at exactly --dry-end may be the empty drum" with scenarios
 test "just the turns at or above --dry-end get that note, as they're announced" (
   seed: u64,
   is_day: Bool,
+  mode: OutputMode,
 ) with scenarios {
   var rng = random.new(seed)
   lows: List<Degrees> = [99, 149.999, 150, 150.001, 175]
@@ -1138,14 +1131,13 @@ test "just the turns at or above --dry-end get that note, as they're announced" 
     bottoms.flat_map(low => [230, 230, low, low, 180, 185, 200, 210, 210, 170, 170, 200])
   input = Recording(spaced(temperatures)).cut_to(rng.between(0, temperatures.size))
   command = "{thresholds} --rest 6s {if is_day { "--day" } else { "" }}"
-  output = one_of(edit rng, ["", "--curve", "--summary"])
   with_tool(() => {
     var expected = ""
     for i in 0..replay(command, input).stdout.count("turning point") {
       if bottoms[i] >= 150 { expected += empty_drum_note(i + 1) }
     }
 
-    expect notes_with("empty drum", replay("{command} {output}", input)) == expected
+    expect notes_with("empty drum", replay("{command} {mode.option}", input)) == expected
   })
 }
 

@@ -1,22 +1,18 @@
 // These tests run the real main on a simulated machine.
 import random
 import server/scenarios { CommandResult, becomes_true, run_command, start_command }
+import ./command_tests/expected {
+  events_around, guessed_events, heard_events, left_out_note, log_sheet, no_crack_note,
+  no_dump_note, no_turn_note, notes_with, ordinary_events, repeated_note, short_roast_events,
+  unbelievable_note, unused_note,
+}
 import ./command_tests/recordings {
-  Recording, as_lines, cracking_roast, replay, short_roast, spaced,
+  Recording, as_lines, cracking_roast, logged, marked_sample, noisy_roast, one_of, replay, sample,
+  sample_day, short_roast, spaced,
 }
 import ./command_tests/tool { OutputMode, by_ear, thresholds, with_tool }
 import ./roast/curves { curve, ordinary_roast, with_gap }
 import ./roast/roast { Degrees, Reading }
-
-const ordinary_events: List<Text> = [
-  "  1:19  turning point     90.4°  announced at 1:31\n",
-  "  4:20  end of drying    150.0°  announced at 4:23\n",
-  "  8:56  end of browning  196.0°  announced at 8:59\n",
-  " 10:44  dump             213.5°  announced at 10:56\n",
-]
-
-const no_turn_note =
-  "roast: found no turning point (if the replay starts during the beans' fall, see --is-charged)\n"
 
 test "a roast is replayed from a file or from standard input" with scenarios {
   with_tool(() => {
@@ -124,8 +120,6 @@ test "the options that those notes suggest do help" with scenarios {
   })
 }
 
-const sample: [u8] = embed "../samples/roast.csv"
-
 test "the sample gives what README.md shows" with scenarios {
   with_tool(() => {
     expect replay(thresholds, Recording.of_sample(sample)) == CommandResult {
@@ -169,11 +163,6 @@ test "wrong options and missing files exit with 2" with scenarios {
 }
 
 // ## A failed probe
-
-fn unbelievable_note(line_number: Int, temperature: Str) -> Text {
-  "roast: line {line_number}: {temperature}° isn't believable, so it's left out"
-    + " (see --min-temperature and --max-temperature)\n"
-}
 
 test "a probe that reads -1 for a while isn't a dump" with scenarios {
   with_tool(() => {
@@ -258,13 +247,6 @@ test "a temperature that's too large to hold is left out like any other" with sc
   })
 }
 
-const short_roast_events: List<Text> = [
-  "  0:16  turning point     99.0°  announced at 0:24\n",
-  "  0:30  end of drying    151.0°  announced at 0:33\n",
-  "  0:39  end of browning  197.0°  announced at 0:42\n",
-  "  0:48  dump             205.0°  announced at 0:54\n",
-]
-
 test "NaN is left out like an unbelievable temperature, however it's written" with scenarios {
   with_tool(() => {
     nan = each("NaN", "nan", "NAN", "nAn", "-nan")
@@ -275,10 +257,6 @@ test "NaN is left out like an unbelievable temperature, however it's written" wi
 }
 
 // ## Repeated times
-
-fn repeated_note(line_number: Int, time: Duration) -> Text {
-  "roast: line {line_number}: the time {time} is repeated, so this row and any like it are skipped\n"
-}
 
 test "a repeated time is skipped, with one note, and an earlier time still stops the replay"
     with scenarios {
@@ -323,16 +301,6 @@ test "only a reading that was used can be repeated, and a repeat ends a run of w
   })
 }
 
-// A roast with a reading every 4 s, so that any two in a row last the hold. Some are noisy, and
-// some of those are unbelievable.
-fn noisy_roast(edit rng: random.Rng) -> List<Reading> {
-  ordinary_roast(4s).map(reading => if rng.chance(0.05) {
-    Reading { ..reading, temperature: Degrees(rng.between(-100, 700)) }
-  } else {
-    reading
-  })
-}
-
 test "sending any rows again changes nothing that's printed" (seed: u64, mode: OutputMode)
     with scenarios {
   var rng = random.new(seed)
@@ -349,8 +317,6 @@ test "sending any rows again changes nothing that's printed" (seed: u64, mode: O
 }
 
 // ## The closing notes
-
-const no_dump_note = "roast: found no dump\n"
 
 test "a recording that ends before the dump says so" with scenarios {
   with_tool(() => {
@@ -548,12 +514,6 @@ test "wherever a day ends, the note speaks of its last batch" with scenarios {
 
 // ## The summary
 
-fn log_sheet(batches: [Text]) -> Text {
-  "batch,charge,charge_temperature,turn,turn_temperature,drying,browning,developing,total,"
-    + "dump_temperature,drying_share,browning_share,developing_share\n"
-    + batches.map(row => "{row}\n").join("")
-}
-
 const short_roast_row: Text = "1,0:03,200.0,0:13,99.0,0:27,0:09,0:09,0:45,205.0,60.0,20.0,20.0"
 
 test "--summary prints a row for each batch of a day" with scenarios {
@@ -653,8 +613,6 @@ test "--summary can't be given with --curve" with scenarios {
   })
 }
 
-const sample_day: [u8] = embed "../samples/day.csv"
-
 test "the sample day gives what README.md shows" with scenarios {
   with_tool(() => {
     input = Recording.of_sample(sample_day)
@@ -679,23 +637,12 @@ test "the sample day gives what README.md shows" with scenarios {
 
 // ## A marked first crack
 
-// The cracking roast as a logger writes it. `words` has the event cells, by their rows' times.
-fn logged(words: [(Int, Str)]) -> Recording { Recording(spaced(cracking_roast)).with_events(words) }
-
 // The cracking roast over and over, every 66 s.
 fn cracking_day(batch_count: Int) -> Recording {
   Recording(
     List.filled_by(batch_count, i => i * 66s).flat_map(start => spaced(cracking_roast, start))
   )
 }
-
-fn events_around(browning_end: Str) -> Text {
-  short_roast_events[..2].join("")
-    + "{browning_end}\n  0:54  dump             205.0°  announced at 1:00\n"
-}
-
-const heard_events = events_around("  0:39  end of browning  188.4°  announced at 0:39")
-const guessed_events = events_around("  0:45  end of browning  197.0°  announced at 0:48")
 
 test "browning ends at the row that has just the word, and only with --first-crack" with scenarios {
   with_tool(() => {
@@ -772,10 +719,6 @@ test "the marked row is the first developing one in the curve" with scenarios {
   })
 }
 
-fn unused_note(line_number: Int, reason: Str) -> Text {
-  "roast: line {line_number}: this first crack isn't used, since {reason}\n"
-}
-
 test "a mark that's too early or too late gets a note, and changes nothing" with scenarios {
   with_tool(() => {
     early = unused_note(12, "drying hasn't ended")
@@ -839,8 +782,6 @@ test "a blank word is a wrong option" with scenarios {
   })
 }
 
-const marked_sample: [u8] = embed "../samples/marked.csv"
-
 test "the marked sample gives what README.md shows" with scenarios {
   with_tool(() => {
     command = "--dry-end 150 --browning-end 205 --first-crack FC"
@@ -856,8 +797,6 @@ test "the marked sample gives what README.md shows" with scenarios {
 }
 
 // ## A mark on a row that isn't used
-
-fn left_out_note(line_number: Int) -> Text { unused_note(line_number, "its reading is left out") }
 
 test "a press on a row of its own gives the sample's development ratio" with scenarios {
   with_tool(() => {
@@ -943,8 +882,6 @@ fn recording_of(log: [LogRow]) -> Recording {
   }
 }
 
-fn one_of<T: Copy>(edit rng: random.Rng, items: [T]) -> T { items[rng.below(items.size)] }
-
 // Draws a row that isn't used when it follows the reading at `time`.
 fn unused_row(edit rng: random.Rng, time: Int) -> LogRow {
   near = "{time + rng.between(-1, 1)}"
@@ -1016,10 +953,6 @@ test "sending any rows again, marked or not, changes no event" (seed: u64) with 
 
 // ## A batch with no first crack
 
-fn no_crack_note(batch: Int = 1, cause: Str = "--browning-end") -> Text {
-  "roast: batch {batch}: no first crack, so browning was ended by {cause}\n"
-}
-
 test "a forgotten press gets a note, and so does a word that matches nothing" with scenarios {
   with_tool(() => {
     (word, cell) = each(("FC", ""), ("fc", "FC"))
@@ -1044,11 +977,6 @@ test "a batch that's dumped while it's browning had no first crack" with scenari
       stderr: no_crack_note(2, "the dump"),
     }
   })
-}
-
-// Picks out the notes that have these words.
-fn notes_with(words: Str, replayed: CommandResult) -> Text {
-  replayed.stderr.lines().filter(line => line.contains(words)).map(line => "{line}\n").join("")
 }
 
 test "wherever a day stops, each batch has left browning at a mark or else got its note" (

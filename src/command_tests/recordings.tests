@@ -1,5 +1,7 @@
 // Builds the recordings that the command's tests replay.
+import random
 import server/scenarios { CommandResult, run_command }
+import ../roast/curves { ordinary_roast }
 import ../roast/roast { Degrees, Reading }
 
 // Each row is a line of CSV that begins with its time.
@@ -11,8 +13,8 @@ pub fn Recording.new(readings: [Reading]) -> Recording {
   }
 }
 
-pub fn Recording.of_sample(sample: [u8]) -> Recording {
-  lines = sample.utf8_lossy().lines().map(line => "{line}")
+pub fn Recording.of_sample(csv: [u8]) -> Recording {
+  lines = csv.utf8_lossy().lines().map(line => "{line}")
   Recording { header: lines[0], rows: copy lines[1..] }
 }
 
@@ -62,6 +64,12 @@ pub fn spaced(temperatures: [Degrees], start: Duration = 0s, step: Duration = 3s
   })
 }
 
+// ## Roasts that several subjects use
+
+pub const sample: [u8] = embed "../../samples/roast.csv"
+pub const sample_day: [u8] = embed "../../samples/day.csv"
+pub const marked_sample: [u8] = embed "../../samples/marked.csv"
+
 // The beans go in at 3 s, and the end of drying is announced at 33 s. `browning` has the readings
 // from then until the one that passes 196. The last reading announces the dump.
 fn roast_browning_through(browning: [Degrees]) -> List<Degrees> {
@@ -75,3 +83,20 @@ pub const short_roast = roast_browning_through([180])
 
 // It browns until 45 s, which leaves room for a mark, and ends at 60 s.
 pub const cracking_roast = roast_browning_through([175, 188.4, 193])
+
+// The cracking roast as a logger writes it. `words` has the event cells, by their rows' times.
+pub fn logged(words: [(Int, Str)]) -> Recording {
+  Recording(spaced(cracking_roast)).with_events(words)
+}
+
+// A roast with a reading every 4 s, so that any two in a row last the hold. Some are noisy, and
+// some of those are unbelievable.
+pub fn noisy_roast(edit rng: random.Rng) -> List<Reading> {
+  ordinary_roast(4s).map(reading => if rng.chance(0.05) {
+    Reading { ..reading, temperature: Degrees(rng.between(-100, 700)) }
+  } else {
+    reading
+  })
+}
+
+pub fn one_of<T: Copy>(edit rng: random.Rng, items: [T]) -> T { items[rng.below(items.size)] }

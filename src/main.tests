@@ -1,9 +1,12 @@
 // These tests run the real main on a simulated machine. command_tests/ has the rest, by subject.
 import server/scenarios { CommandResult, becomes_true, run_command, start_command }
 import ./roast/curves { ordinary_roast }
-import ./command_tests/expected { log_sheet, no_turn_note, ordinary_events, unbelievable_note }
+import ./command_tests/expected {
+  guessed_events, log_sheet, no_turn_note, ordinary_events, short_roast_events, unbelievable_note,
+}
 import ./command_tests/recordings {
-  Recording, as_lines, marked_sample, replay, sample, sample_day, short_roast, spaced,
+  Recording, as_lines, cracking_roast, marked_sample, replay, sample, sample_day, short_roast,
+  spaced,
 }
 import ./command_tests/tool { by_ear, thresholds, with_tool }
 
@@ -14,6 +17,41 @@ test "a roast is replayed from a file or from standard input" with scenarios {
     expected = CommandResult { stdout: ordinary_events.join("") }
     expect run_command("roast.csv {thresholds}") == expected
     expect replay(thresholds, Recording(ordinary_roast())) == expected
+  })
+}
+
+test "a file may have its columns in any order, with notes and rows that aren't readings"
+    with scenarios {
+  log = """
+    note,temperature,time
+    ,200,0
+    ,200,3
+    ,150,6
+    ,120,9
+    ,100,12
+
+    ,98,15
+    ,99,18
+    ,104,21
+    ,110,24
+    average,,soon
+    ,130,27
+    ,151,30
+    ,160,33
+    "gas down, fan up",175,36
+    ,188.4,39
+    ,193,42
+    ,197,45
+    ,200,48
+    ,205,51
+    ,206,54
+    ,180,57
+    ,160,60
+
+    """
+  with_tool(() => {
+    scenarios.write_file("log.csv", log)
+    expect run_command("log.csv {thresholds}") == CommandResult { stdout: guessed_events }
   })
 }
 
@@ -118,6 +156,17 @@ test "a bad line stops the replay, and the events before it stand" with scenario
       exit_code: 1,
       stdout,
       stderr: "roast: line 302: the time 268s isn't after the last one, 269s\n",
+    }
+  })
+}
+
+test "text that only begins as a huge number is a bad line" with scenarios {
+  with_tool(() => {
+    input = Recording(spaced(cracking_roast)).with_row_replaced(39, ["39,1e400x"])
+    expect replay(thresholds, input) == CommandResult {
+      exit_code: 1,
+      stdout: short_roast_events[..2].join(""),
+      stderr: "roast: line 15: temperature: must be a number\n",
     }
   })
 }

@@ -4,7 +4,7 @@ import ../roast/roast { Degrees }
 import ./expected {
   log_sheet, no_dump_note, no_turn_note, repeated_note, short_roast_events, unbelievable_note,
 }
-import ./recordings { Recording, replay, short_roast, spaced }
+import ./recordings { Recording, cracking_roast, replay, short_roast, spaced }
 import ./tool { thresholds, with_tool }
 
 // ## A day
@@ -137,6 +137,15 @@ test "an early dump ends its phase, and a batch with no dump has no row" with sc
         "2,0:51,185.0,0:10,96.0,0:27,0:00,0:00,0:27,131.0,100.0,0.0,0.0",
       ]),
       stderr: no_dump_note,
+    }
+  })
+}
+
+test "a lower --dump-fall finds a gentle dump" with scenarios {
+  with_tool(() => {
+    input = Recording(spaced(cracking_roast[..19] + [200, 198, 197]))
+    expect replay("{thresholds} --dump-fall 3 --summary", input) == CommandResult {
+      stdout: log_sheet(["1,0:03,200.0,0:13,99.0,0:27,0:15,0:09,0:51,205.0,52.9,29.5,17.6"]),
     }
   })
 }

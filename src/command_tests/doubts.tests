@@ -42,6 +42,34 @@ test "the options that those notes suggest do help" with scenarios {
   })
 }
 
+test "a log that's kept by hand may need a lower --drift to find its dump" with scenarios {
+  input = Recording(
+    spaced(
+      [200, 200, 130, 100, 98, 104, 120, 140, 152, 165, 180, 197, 201, 206, 180, 154, 175],
+      step: 30s,
+    )
+  )
+  events: List<Text> = [
+    "  1:45  turning point    100.0°  announced at 3:00\n",
+    "  4:00  end of drying    152.0°  announced at 4:30\n",
+    "  5:30  end of browning  197.0°  announced at 6:00\n",
+    "  6:30  dump             201.0°  announced at 7:30\n",
+  ]
+  with_tool(() => {
+    expect replay("{thresholds} --max-gap 1m", input)
+      == CommandResult { stdout: events[..3].join(""), stderr: no_dump_note }
+    expect replay("{thresholds} --max-gap 1m --drift 5", input)
+      == CommandResult { stdout: events.join("") }
+  })
+}
+
+test "a recording with too little of the beans' fall has no turning point" with scenarios {
+  with_tool(() => {
+    expect replay(thresholds, Recording(spaced(cracking_roast[3..19])))
+      == CommandResult { stderr: no_turn_note }
+  })
+}
+
 test "a recording that ends before the dump says so" with scenarios {
   with_tool(() => {
     expect replay(thresholds, Recording(ordinary_roast()[..300]))

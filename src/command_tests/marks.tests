@@ -105,6 +105,8 @@ test "a mark that's too early or too late gets a note, and changes nothing" with
 
     expect replay(by_ear, logged([(30, "FC"), (39, "FC"), (51, "FC")]))
       == CommandResult { stdout: heard_events, stderr: early + late }
+    expect replay(by_ear, logged([(51, "FC")]))
+      == CommandResult { stdout: guessed_events, stderr: no_crack_note() + late }
   })
 }
 
@@ -163,6 +165,16 @@ test "a row that repeats the time of a marked reading passes nothing on" with sc
     (again, note) = each(("30,151,FC", repeated_note(14, 30s)), ("30.0,,FC", ""))
     expect replay(by_ear, logged([]).with_row_replaced(30, [empty, reading, again]))
       == CommandResult { stdout: guessed_events, stderr: early + note + no_crack_note() }
+  })
+}
+
+test "an empty row with the time of the marked reading just before it is the same press"
+    with scenarios {
+  with_tool(() => {
+    expect replay(by_ear, logged([(30, "FC")]).with_rows_before(33, ["30,,FC"])) == CommandResult {
+      stdout: guessed_events,
+      stderr: unused_note(12, "drying hasn't ended") + no_crack_note(),
+    }
   })
 }
 

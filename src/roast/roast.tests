@@ -148,6 +148,18 @@ test "saying that the beans are in after the turn gives a false turning point" {
     == [201.5s, 260s, 536s, 644s]
 }
 
+test "a drum that cools faster than the drift before the beans go in dates the charge early" {
+  readings = curve([(-180, 232), (-120, 232), (0, 200), (60, 90)])
+  expect detector_after(readings).charge()?.time == -120s
+  expect detector_after(readings, Settings { ..usual, drift: 27 }).charge()?.time == 0s
+}
+
+test "two misreadings on either side of a short probe failure confirm each other" {
+  misread = with_noise_at(with_noise_at(ordinary_roast(), 330, 120), 333, 120)
+  expect kinds_in(misread) == EventKind.all
+  expect kinds_in(with_gap(misread, 300s, 303s)) == [:turning_point, :dry_end, :dump]
+}
+
 test "a time that's far in the future is trusted" {
   var detector = detector_after(curve([(0, 200), (10, 190)]))
   detector.add(Reading { time: 1000h, temperature: 189 })

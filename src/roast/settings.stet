@@ -4,7 +4,9 @@ import ./readings { Degrees }
 pub type Change = Degrees where it > 0, "has to be above 0"
 pub type Interval = Duration where it > 0s, "has to be longer than 0s"
 
-// The defaults suit a probe that's read every few seconds or faster, in Celsius or Fahrenheit.
+// The defaults suit a probe that's read every few seconds or faster, in Celsius. They aren't
+// converted, so in Fahrenheit a gentler cooling passes for a sharp fall, and can date a charge
+// early.
 pub data Settings {
   dry_end: Degrees,                // the temperature at which drying ends
   browning_end: Degrees,           // the temperature at which browning ends
